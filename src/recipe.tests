@@ -1,0 +1,78 @@
+const palette = "color red #ff0000\ncolor white #FFffFF\n"
+
+fn step_of(line: Str) -> Step { parse("{palette}{line}\nkeep 1mm of a").steps[0] }
+
+fn complaint(text: Str) -> Text {
+  _ = parse(text) catch e { return "{e.line}: {e.message}" }
+  "none"
+}
+
+test "colors, settings and comments" {
+  recipe = parse("\u{feff}// Plain\r\n{palette}\nfinest 0.25mm\nends 0mm // none\nkeep 40mm of a")
+  expect recipe.colors[0] == Color { name: "red", rgb: [255, 0, 0] }
+  expect recipe.finest == 0.25 and recipe.ends == 0
+  expect recipe.steps.map(step => (step.line, step.action)) == [(7, :keep(40))]
+
+  usual = parse("keep 1mm of a")
+  expect usual.finest == 0.1 and usual.ends == 5
+}
+
+test "each kind of step" {
+  expect step_of("a=rod white 12.5mm").action == :rod(1, 12.5)
+  expect step_of("a = blend white to red 9mm").action == :blend(1, 0, 9)
+  expect step_of("wrap a in red 1mm").action == :wrap(0, 1)
+  expect step_of("press a into wedge 6").action == :press(:wedge(6))
+  expect step_of("press a into leaf").action == :press(:leaf)
+  expect step_of("stretch a to 4mm").action == :stretch(4)
+  expect step_of("cut a into 3").action == :cut(3)
+  expect step_of("b = row 2 a").action == :row
+  expect step_of("b = stack a, a").action == :stack
+  expect step_of("b = ring 5 a").action == :ring(none, none)
+  expect step_of("b = ring 5 a around c packed with white").action
+    == :ring(Portion { cane: "c" }, 1)
+}
+
+test "a step keeps its cane's name unless it's given one" {
+  expect step_of("stretch pétale to 4mm").name == "pétale"
+  expect step_of("color = stretch a to 4mm").name == "color"
+}
+
+test "a bundle's pieces can be counted, flipped, turned and repeated" {
+  step = step_of("b  =  row 2 a flipped turned -90,c 3 times")
+  expect step.text == "b = row 2 a flipped turned -90,c 3 times"
+  expect step.times == 3
+  expect step.takes
+    == [Portion { cane: "a", count: 2, is_flipped: true, degrees: -90 }, Portion { cane: "c" }]
+}
+
+test "a mistake is explained, with its line" {
+  for (text, start) in [
+    ("", "1: a recipe ends by saying how much to keep"),
+    ("keep 1mm of a\n\ncut a into 2", "3: nothing can follow `keep`"),
+    ("squash a", "1: expected a step (rod, blend, wrap"),
+    ("color red #f00", "1: expected a color such as #e8638c, but found `#f00`"),
+    ("color <b> #ff0000", "1: expected a name for the color"),
+    ("{palette}color red #000000", "3: red is already a color"),
+    ("ends 1mm\nends 2mm", "2: `ends` is already set"),
+    ("finest 1mm\nfinest 2mm", "2: `finest` is already set"),
+    ("a = rod blue 3mm", "1: blue isn't a color yet"),
+    ("{palette}rod red 3mm", "3: this makes a new cane, so name it"),
+    ("stretch a 3mm", "1: expected `to`, but found `3mm`"),
+    ("stretch a to", "1: expected a size from 0.01mm to 1000mm"),
+    ("stretch a to 3", "1: expected a size"),
+    ("stretch a to 0mm", "1: expected a size"),
+    ("stretch a to 1000.01mm", "1: expected a size"),
+    ("stretch a to 3mm gently", "1: expected the end of the line, but found `gently`"),
+    ("cut a into 1", "1: expected a whole number from 2 to 1000"),
+    ("cut a into 99999999999999999999", "1: expected a whole number"),
+    ("press a into wedge 1", "1: expected a whole number from 2 to 360"),
+    ("press a into star", "1: expected a shape"),
+    ("b = ring a around c", "1: a bundle needs at least two pieces"),
+    ("b = row a,", "1: expected the name of a cane, but found the end of the line"),
+    ("keep 0mm of a", "1: expected a length in whole millimeters"),
+  ] {
+    expect complaint(text).starts_with(start)
+  }
+}
+
+test "any text is either read or refused" (text: Text) { _ = complaint(text) }
