@@ -6,7 +6,8 @@ pub data Mistake { line: Size, message: Text }
 
 // The ranges of numbers only keep the arithmetic sound, and are far beyond what hands can do.
 pub type Millimeters = Decimal(2)
-pub type Width = Millimeters where 0.01 <= it <= 1000
+pub type Width = Millimeters where 0.01 <= it <= widest
+pub const widest: Millimeters = 1000
 pub const longest = 1_000_000
 
 pub type Words { pub readonly line: Size, rest: Deque<Text> }

@@ -1,0 +1,154 @@
+// Follows a recipe forward, to find the cross section after each step and where each piece goes.
+// Nothing here has a length yet.
+import ./bundles
+import ./recipe { Action, Portion, Recipe, Step }
+import ./section { ColorId, Section }
+import ./words { Mistake, widest }
+
+// Each bundle of bundles multiplies the drawing, so a short recipe could otherwise fill any memory.
+const most_corners = 20_000_000
+
+// Clay that a step takes from the packet, by the area that it covers in square millimeters.
+pub data Addition { color: ColorId, area: F64 }
+
+pub data Stage {
+  step: Step,
+  section: Section,
+  additions: List<Addition>,
+  takers: List<Size> = [],  // The later stage that takes each piece of this one.
+  spare: Size,              // How many pieces nothing has taken.
+  sources: List<Size>,      // The earlier stage that each of its own pieces came from.
+}
+
+type Bench { stages: List<Stage> = [], by_name: Map<Text, Size> = Map(), corners_left: Int }
+
+// Returns a stage for each step. Every stage but the last has a taker.
+pub fn follow(recipe: Recipe, corner_limit: Int = most_corners) -> List<Stage> {
+  var bench = Bench { corners_left: corner_limit }
+  for step in recipe.steps { bench.perform(step) }
+  for stage in bench.stages[..bench.stages.size - 1] {
+    if stage.takers.is_empty() {
+      fail mistake(stage.step, "{stage.step.name} never goes into the cane that's kept")
+    }
+  }
+
+  bench.stages
+}
+
+fn mistake(step: Step, message: Str) -> Mistake { Mistake { line: step.line, message } }
+
+fn Bench.perform(edit self, step: Step) {
+  (pieces, sources) = @gather(step)
+  if step.action is not :keep(_) and @by_name.get(step.name) is some(at) and @stages[at].spare > 0 {
+    left = @stages[at].spare.with_noun("piece", "pieces")
+    fail mistake(step, "{step.name} still has {left}, so start this line with a new name and `=`")
+  }
+
+  made = make(step, @stages.size, pieces)
+  if made.width() > F64(widest) + 0.005 {
+    fail mistake(step, "{step.name} would be more than a meter across")
+  }
+
+  @corners_left -= made.corner_count()
+  if @corners_left < 0 { fail too_intricate(step) }
+  @by_name[step.name] = @stages.size
+  spare = if step.action is :cut(count) { count } else { 1 }
+  additions = additions_of(step.action, made)
+  @stages.push(Stage { step, section: made, additions, spare, sources })
+}
+
+fn too_intricate(step: Step) -> Mistake {
+  mistake(step, "by now the pattern has too many parts to draw")
+}
+
+// Takes a step's pieces off the bench, and returns them with the stages that they came from. The
+// middle of a ring comes last.
+fn Bench.gather(edit self, step: Step) -> (List<Section>, List<Size>) {
+  var claimed = List<(Size, Portion)>()
+  for portion in step.takes { claimed.push((@reserve(step, portion, step.times), portion)) }
+  var order = List.filled(step.times, claimed).flat_map(round => round)
+  if step.action is :ring(some(core), _) { order.push((@reserve(step, core, 1), core)) }
+
+  var pieces = List<Section>(), sources = List<Size>(), corners = 0
+  for (source, portion) in order {
+    corners += @stages[source].section.corner_count() * portion.count
+    if corners > @corners_left { fail too_intricate(step) }
+    var piece = copy @stages[source].section
+    if portion.is_flipped { piece.flip() }
+    if portion.degrees != 0 { piece.turn(-F64(portion.degrees).to_radians()) }
+    pieces.grow_by(portion.count, piece)
+    sources.grow_by(portion.count, source)
+  }
+
+  (pieces, sources)
+}
+
+// Hands pieces to the stage that's about to be made, and returns the stage that they're from.
+fn Bench.reserve(edit self, step: Step, portion: Portion, times: Size) -> Size {
+  source = @by_name.get(portion.cane) else fail mistake(step, "no cane is called {portion.cane}")
+  taker = @stages.size
+  count = portion.count * times
+  if not @stages[source].hand_over(count, taker) {
+    stage = @stages[source]
+    (wanted, made) = (stage.takers.size + count, stage.takers.size + stage.spare)
+    shortage = "the recipe needs {wanted} pieces of {portion.cane} by now"
+    fail mistake(step, "{shortage}, but line {stage.step.line} only makes {made}")
+  }
+
+  source
+}
+
+// Returns false if too few pieces are left.
+fn Stage.hand_over(edit self, count: Size, taker: Size) -> Bool {
+  claim result == (count <= old @spare)
+  claim @takers.size == old @takers.size + if result { count } else { 0 }
+
+  // No piece is used twice, and none is lost.
+  claim @takers.size + @spare == old @takers.size + old @spare
+
+  if count > @spare { return false }
+  @spare -= count
+  @takers.grow_by(count, taker)
+  true
+}
+
+fn make(step: Step, number: Size, take pieces: List<Section>) -> Section {
+  match step.action {
+    :rod(color, diameter) => section.rod(color, F64(diameter), number)
+    :blend(middle, edge, diameter) => section.blend(middle, edge, F64(diameter), number)
+    :wrap(color, thickness) => section.wrapped(pieces.remove(0), color, F64(thickness), number)
+    :press(shape) => {
+      pieces[0].press(shape)
+      pieces.remove(0)
+    }
+    :stretch(width) => {
+      now = pieces[0].width()
+      if F64(width) > now - 1e-6 {
+        sizes = "{step.takes[0].cane} is {now.round_to(2)} mm across"
+        fail mistake(step, "stretching makes a cane narrower, and {sizes}")
+      }
+
+      pieces[0].stretch(F64(width))
+      pieces.remove(0)
+    }
+    :cut(_) | :keep(_) => pieces.remove(0)
+    :row => bundles.row(pieces)
+    :stack => bundles.stack(pieces)
+    :ring(core, packing) => {
+      middle = if core is none { none } else { pieces.pop() }
+      if packing is some(color) { return bundles.packed_ring(pieces, middle, color) }
+      bundles.ring(pieces, middle)
+    }
+  }
+}
+
+fn additions_of(action: Action, made: Section) -> List<Addition> {
+  match action {
+    :rod(color, _) | :wrap(color, _) | :ring(_, some(color)) => {
+      [Addition { color, area: made.bare_area() }]
+    }
+    :blend(middle, edge, _) =>
+      [middle, edge].map(color => Addition { color, area: made.area() / 2.0 })
+    :press(_) | :stretch(_) | :cut(_) | :row | :stack | :ring(_, none) | :keep(_) => []
+  }
+}

@@ -1,0 +1,63 @@
+import ./geometry { centroid }
+
+const start = "color red #ff0000\ncolor white #ffffff\na = rod red 10mm\n"
+
+fn stages_of(steps: Str) -> List<Stage> { follow(recipe.parse(start + steps)) }
+
+fn complaint(steps: Str, corner_limit: Int = most_corners) -> Text {
+  _ = follow(recipe.parse(start + steps), corner_limit) catch e { return "{e.line}: {e.message}" }
+  "none"
+}
+
+test "each piece goes to the step that takes it, and the rest are spare" {
+  stages = stages_of("""
+    cut a into 7
+    eye = wrap a in white 1mm
+    flower = ring 2 a 2 times around eye packed with white
+    keep 10mm of flower
+    """)
+  expect stages.map(stage => stage.takers) == [[1], [2, 3, 3, 3, 3], [3], [4], []]
+  expect stages[3].sources == [1, 1, 1, 1, 2]
+  expect stages[1].spare == 2
+  expect stages.map(stage => stage.additions.map(added => added.color)) == [[0], [], [1], [1], []]
+}
+
+test "a piece is flipped, and then turned clockwise" {
+  pair = "b = rod white 10mm\npair = row a, b\nkeep 1mm of pair"
+  for (placing, x, y) in [
+    ("", -1, 0),
+    ("flipped", 1, 0),
+    ("turned 90", 0, 1),
+    ("flipped turned 90", 0, -1),
+  ] {
+    red = centroid(stages_of("{pair} {placing}")[3].section.inside[0].outline)
+    expect red.x.is_near(4.43 * F64(x), 0.01) and red.y.is_near(4.43 * F64(y), 0.01)
+  }
+}
+
+test "no piece is used twice" {
+  expect complaint("b = wrap a in red 1mm\nkeep 1mm of a")
+    == "5: the recipe needs 2 pieces of a by now, but line 3 only makes 1"
+  expect complaint("cut a into 4\nb = ring 2 a 2 times around a\nkeep 1mm of b")
+    == "5: the recipe needs 5 pieces of a by now, but line 4 only makes 4"
+}
+
+test "no cane is forgotten" {
+  expect complaint("b = rod red 1mm\nkeep 1mm of b") == "3: a never goes into the cane that's kept"
+  expect complaint("cut a into 3\nstretch a to 2mm\nkeep 1mm of a")
+    == "5: a still has 2 pieces, so start this line with a new name and `=`"
+  expect complaint("cut a into 3\nkeep 1mm of a") == "none"
+}
+
+test "impossible steps are refused" {
+  expect complaint("keep 1mm of b") == "4: no cane is called b"
+  expect complaint("stretch a to 10mm\nkeep 1mm of a")
+    == "4: stretching makes a cane narrower, and a is 10 mm across"
+  expect complaint("wrap a in red 495mm\nkeep 1mm of a") == "none"
+  expect complaint("wrap a in red 496mm\nkeep 1mm of a") == "4: a would be more than a meter across"
+}
+
+test "a pattern that keeps doubling is stopped" {
+  doubling = "cut a into 2\na = stack 2 a\nstretch a to 5mm\n".repeat(40)
+  expect complaint("{doubling}keep 1mm of a", 5000).ends_with("too many parts to draw")
+}
