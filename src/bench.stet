@@ -46,7 +46,7 @@ fn Bench.perform(edit self, step: Step) {
 
   made = make(step, @stages.size, pieces)
   if made.width() > F64(widest) + 0.005 {
-    fail mistake(step, "{step.name} would be more than a meter across")
+    fail mistake(step, "{step.name} would be more than ten meters across")
   }
 
   @corners_left -= made.corner_count()

@@ -53,8 +53,9 @@ test "impossible steps are refused" {
   expect complaint("keep 1mm of b") == "4: no cane is called b"
   expect complaint("stretch a to 10mm\nkeep 1mm of a")
     == "4: stretching makes a cane narrower, and a is 10 mm across"
-  expect complaint("wrap a in red 495mm\nkeep 1mm of a") == "none"
-  expect complaint("wrap a in red 496mm\nkeep 1mm of a") == "4: a would be more than a meter across"
+  expect complaint("wrap a in red 4995mm\nkeep 1mm of a") == "none"
+  expect complaint("wrap a in red 4996mm\nkeep 1mm of a")
+    == "4: a would be more than ten meters across"
 }
 
 test "a pattern that keeps doubling is stopped" {

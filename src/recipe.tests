@@ -58,10 +58,10 @@ test "a mistake is explained, with its line" {
     ("a = rod blue 3mm", "1: blue isn't a color yet"),
     ("{palette}rod red 3mm", "3: this makes a new cane, so name it"),
     ("stretch a 3mm", "1: expected `to`, but found `3mm`"),
-    ("stretch a to", "1: expected a size from 0.01mm to 1000mm"),
+    ("stretch a to", "1: expected a size from 0.01mm to 10000mm"),
     ("stretch a to 3", "1: expected a size"),
     ("stretch a to 0mm", "1: expected a size"),
-    ("stretch a to 1000.01mm", "1: expected a size"),
+    ("stretch a to 10000.01mm", "1: expected a size"),
     ("stretch a to 3mm gently", "1: expected the end of the line, but found `gently`"),
     ("cut a into 1", "1: expected a whole number from 2 to 1000"),
     ("cut a into 99999999999999999999", "1: expected a whole number"),

@@ -7,7 +7,7 @@ pub data Mistake { line: Size, message: Text }
 // The ranges of numbers only keep the arithmetic sound, and are far beyond what hands can do.
 pub type Millimeters = Decimal(2)
 pub type Width = Millimeters where 0.01 <= it <= widest
-pub const widest: Millimeters = 1000
+pub const widest: Millimeters = 10_000
 pub const longest = 1_000_000
 
 pub type Words { pub readonly line: Size, rest: Deque<Text> }
@@ -79,7 +79,7 @@ pub fn Words.length(edit self, low: Int) -> Int {
 
 // Reads a size across a cane.
 pub fn Words.width(edit self) -> Width {
-  @read("a size from 0.01mm to 1000mm, with up to two decimals", word => {
+  @read("a size from 0.01mm to 10000mm, with up to two decimals", word => {
     Width.of(try Millimeters.read(try word.strip_suffix("mm")))
   })
 }

@@ -1,0 +1,148 @@
+const palette = "color red #ff0000\ncolor white #ffffff\ncolor blue #0000ff\n"
+
+test "the amounts for a bullseye, as worked by hand" {
+  plan = make(
+    palette + """
+      a = rod red 16mm
+      wrap a in white 2mm
+      stretch a to 10mm
+      keep 100mm of a
+      """
+  )
+
+  // 25 mm stretches to 100 mm, and each end ruins 5 mm more. The rod covers 201.13 square
+  // millimeters, and the wrap 113.14.
+  expect plan.lengths == [35, 35, 35, 100]
+  expect plan.accounts == [
+    Account { start: 7040, cane: 5029, scrap: 2011, leftovers: 0 },
+    Account { start: 3960, cane: 2829, scrap: 1131, leftovers: 0 },
+    Account { start: 0, cane: 0, scrap: 0, leftovers: 0 },
+  ]
+  expect plan.warnings == []
+}
+
+fn blamed(steps: Str) -> List<(Size, Size, Size)> {
+  make(palette + steps).warnings.map(w => (w.reading.detail, w.step, w.reading.microns))
+}
+
+test "a detail is blamed on the first step that makes it too thin, of any kind" {
+  start = "finest 0.5mm\na = rod red 16mm\nwrap a in white 2mm\n"
+  keep = "\nkeep 1mm of a"
+  expect blamed("{start}stretch a to 5mm{keep}") == []
+  expect blamed("{start}stretch a to 10mm\nstretch a to 4mm\nstretch a to 0.5mm{keep}")
+    == [(1, 3, 400), (0, 4, 400)]
+  expect blamed("{start}wrap a in blue 0.49mm{keep}") == [(2, 2, 490)]
+  expect blamed("{start}stretch a to 5mm\npress a into leaf{keep}").map(w => w.1) == [3]
+  expect blamed("{start}b = rod blue 1mm\na = row a, b{keep}") == [(2, 3, 44)]
+}
+
+test "the thinnest copy of a detail is the one that counts" {
+  expect blamed("""
+    a = rod red 10mm
+    cut a into 3
+    dot = stretch a to 0.09mm
+    b = ring 2 a around dot
+    keep 1mm of b
+    """)
+    == [(0, 2, 90)]
+}
+
+test "a recipe that needs too much cane is refused" {
+  expect make("{palette}a = rod red 9mm\ncut a into 2\nkeep 600000mm of a") fails Mistake {
+    line: 5,
+    ..,
+  }
+}
+
+type Hue = red | white | blue
+type Outline = round | square | triangle | hexagon | petal | leaf
+type Few = Int where 2 <= it <= 4
+type Degrees = Int where 0 <= it < 360
+type Order = Int where 1 <= it <= 300
+type Layout = row | stack | ring | packed
+
+type Move =
+  | wrap(Hue)
+  | press(Outline, Degrees)
+  | wedge(Few)
+  | stretch(Few)
+  | bundle(Layout, count: Few, has_spare: Bool)
+  | flower(Hue, is_packed: Bool)
+
+// Returns lines that take the cane `a` and leave a new one. `pile` is a name that's free. A cane is
+// wrapped before it's stretched, so that it's sure to be wide enough.
+fn Move.lines(self, pile: Str) -> Text {
+  match self {
+    :wrap(hue) => "wrap a in {hue.name} 0.7mm"
+    :press(outline, degrees) => "press a turned {degrees} into {outline.name}"
+    :wedge(count) => "press a flipped into wedge {count * 3}"
+    :stretch(width) => "wrap a in white 4mm\nstretch a to {width * 2}mm"
+    :bundle(layout, count, has_spare) => {
+      cut = "{pile} = cut a into {if has_spare { count + 1 } else { count }}"
+      if layout is :packed { return "{cut}\na = ring {count} {pile} packed with blue" }
+      "{cut}\na = {layout.name} {count} {pile}"
+    }
+    :flower(hue, is_packed) => {
+      eye = "cut a into 3\neye = wrap a in {hue.name} 4mm\nstretch eye to 3mm"
+      packing = if is_packed { " packed with blue" } else { "" }
+      "{eye}\na = ring 2 a around eye{packing}"
+    }
+  }
+}
+
+fn recipe_for(moves: [Move], order: Order) -> Text {
+  var text = "{palette}a = blend red to white 9mm\n"
+  for at, move in moves { text.add(move.lines("pile{at}") + "\n") }
+  "{text}keep {order}mm of a"
+}
+
+test "every picture has the colors that went into it" (moves: [Move; 4]) {
+  plan = make(recipe_for(moves, 10))
+  for stage in plan.stages {
+    var areas = [0.0; 3]
+    for added in stage.additions { areas[added.color] += added.area }
+    for source in stage.sources {
+      for color in 0..3 { areas[color] += plan.stages[source].section.area_of(color) }
+    }
+
+    for color, area in areas {
+      share = stage.section.area_of(color) / stage.section.area()
+      expect share.is_near(area / areas.sum(), 1e-6)
+    }
+  }
+}
+
+test "the clay that reaches the cane is what its slice shows" (moves: [Move; 4], order: Order) {
+  plan = make(recipe_for(moves, order))
+
+  // A step rounds by up to a unit when it adds clay, and by half a unit when it trims or cuts.
+  rounding = F64(plan.stages.sum(stage => 2 + stage.takers.size))
+  for color, account in plan.accounts {
+    volume = plan.slice().area_of(color) * F64(order)
+    expect F64(account.cane).is_near(volume, rounding + volume * 1e-5)
+  }
+}
+
+test "a maker who follows the lengths never runs short" (moves: [Move; 4], order: Order) {
+  plan = make(recipe_for(moves, order))
+
+  // This follows the clay by its volume, and uses none of the plan's links.
+  var left = List<F64>()
+  for at, stage in plan.stages {
+    length = F64(plan.lengths[at])
+    for source in stage.sources {
+      left[source] -= length
+      expect left[source] > -1e-6 * F64(plan.lengths[source]) - 1e-6 * length
+    }
+
+    if stage.step.action is :stretch(_) {
+      left.push(
+        (length - 10.0) * plan.stages[stage.sources[0]].section.area() / stage.section.area()
+      )
+    } else {
+      left.push(length)
+    }
+  }
+
+  expect plan.lengths.last() == order
+}
