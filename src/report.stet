@@ -1,0 +1,136 @@
+// Writes a plan as a worksheet for the maker.
+import math { pi }
+import unicode
+import ./blame { Warning }
+import ./ledger { Account }
+import ./lengths { million }
+import ./plan { Plan, units_added }
+
+pub fn worksheet(plan: Plan) -> Text {
+  var text = "{summary(plan)}\n\nClay, in units of 1 cubic mm (1,000 units are 1 ml)\n"
+  for line in amounts(plan).lines() { text.add("  {line}\n") }
+
+  text.add("\nSteps\n")
+  for at, stage in plan.stages {
+    text.add("{"{at + 1}".pad_start(4)}. {stage.step.text}\n      {instruction(plan, at)}\n")
+  }
+
+  if plan.warnings.is_empty() {
+    text.add("\nNo detail gets thinner than {millimeters(F64(plan.recipe.finest))}.\n")
+  } else {
+    text.add("\nDetails that get thinner than {millimeters(F64(plan.recipe.finest))}\n")
+    for warning in plan.warnings { text.add("  {complaint(plan, warning)}\n") }
+  }
+
+  text
+}
+
+pub fn millimeters(size: F64) -> Text { "{size.round_to(2)} mm" }
+
+pub fn summary(plan: Plan) -> Text {
+  last = plan.stages.size - 1
+  across = millimeters(plan.slice().width())
+  "{plan.lengths[last]} mm of {plan.stages[last].step.name}, {across} across"
+}
+
+fn amounts(plan: Plan) -> Text {
+  var rows: List<List<Text>> = [
+    ["Color", "Start", "Cane", "Scrap", "Leftovers", "Of the slice", "As a ball"],
+  ]
+  for color, account in plan.accounts {
+    if account.start == 0 { continue }
+    share = percent(plan.slice().area_of(color) / plan.slice().area())
+    ball = (6.0 * F64(account.start) / pi).cbrt()
+    rows.push(columns(plan.recipe.colors[color].name, account) + [share, "{ball.to_fixed(1)} mm"])
+  }
+
+  total = Account {
+    start: plan.accounts.sum(account => account.start),
+    cane: plan.accounts.sum(account => account.cane),
+    scrap: plan.accounts.sum(account => account.scrap),
+    leftovers: plan.accounts.sum(account => account.leftovers),
+  }
+
+  rows.push(columns("Total", total))
+  unicode.format_table(rows, [:left, :right, :right, :right, :right, :right, :right])
+}
+
+fn columns(label: Str, account: Account) -> List<Text> {
+  units = [account.start, account.cane, account.scrap, account.leftovers]
+  [Text(label)] + units.map(count => count.with_commas())
+}
+
+fn percent(share: F64) -> Text {
+  if share < 0.001 { "under 0.1%" } else { "{(share * 100.0).to_fixed(1)}%" }
+}
+
+fn instruction(plan: Plan, at: Size) -> Text {
+  (stage, length) = (plan.stages[at], plan.lengths[at])
+  size = "{millimeters(stage.section.width())} across and {length} mm long"
+  match stage.step.action {
+    :rod(_, _) => "Roll {additions(plan, at)} into a rod {size}."
+    :blend(_, _, _) => "Blend {additions(plan, at)}, and roll it up {size}."
+    :wrap(_, thickness) => {
+      around = (stage.section.bare_area() / F64(thickness)).round_to(1)
+      "Use {additions(plan, at)}, as a sheet {around} by {length} mm. That makes it {size}."
+    }
+    :press(_) => "Press it until it's {size}."
+    :stretch(_) => {
+      link = plan.links[at]
+      stretched = (F64(length) * F64(link.gain) / F64(million)).round()
+      kept = link.total_cut(plan.lengths)
+      "Stretch {length} mm to about {stretched} mm, and cut out the middle {kept} mm."
+    }
+    :cut(_) => "Cut {length} mm into {pieces(plan, at)}."
+    :ring(_, some(_)) => "Pack the gaps with {additions(plan, at)}. That makes it {size}."
+    :row | :stack | :ring(_, none) => "Squeeze the pieces together until they're {size}."
+    :keep(_) => "The finished cane is {size}."
+  }
+}
+
+fn additions(plan: Plan, at: Size) -> Text {
+  stage = plan.stages[at]
+  var colors = stage.additions.map(added => added.color)
+  colors.dedup()
+  parts = colors.map(color => {
+    units = units_added(stage, color, plan.lengths[at])
+    "{units.with_commas()} {plan.recipe.colors[color].name}"
+  })
+
+  parts.join(" and ")
+}
+
+fn pieces(plan: Plan, at: Size) -> Text {
+  link = plan.links[at]
+  var counts = Map<Size, Int>()
+  for taker in link.takers { counts.increment(taker) }
+  var parts =
+    counts.map((taker, count) => { "{count} of {plan.lengths[taker]} mm for step {taker + 1}" })
+  if link.spare > 0 {
+    parts.push("{link.spare} of {plan.lengths[link.takers[0]]} mm to spare")
+  }
+
+  parts.join(", ")
+}
+
+fn complaint(plan: Plan, warning: Warning) -> Text {
+  detail = warning.reading.detail
+  culprit = "Step {warning.step + 1} (line {plan.stages[warning.step].step.line})"
+  thickness = if warning.reading.microns == 0 {
+    "under 0.001"
+  } else {
+    "{F64(warning.reading.microns) / 1000.0}"
+  }
+
+  "{culprit} makes the {detail_name(plan, detail)} of step {detail + 1} too thin: {thickness} mm."
+}
+
+fn detail_name(plan: Plan, step: Size) -> Text {
+  colors = plan.recipe.colors
+  match plan.stages[step].step.action {
+    :rod(color, _) => "{colors[color].name} rod"
+    :blend(middle, edge, _) => "{colors[middle].name} to {colors[edge].name} blend"
+    :wrap(color, _) => "{colors[color].name} wrap"
+    else => panic("only rods, blends and wraps make details")
+  }
+}

@@ -1,0 +1,53 @@
+test "a worksheet with every kind of instruction" {
+  text = """
+    color white #ffffff
+    color unused #123456
+    color red #ff0000
+    finest 0.3mm
+    a = blend white to red 18mm
+    wrap a in red 1mm
+    stretch a to 10mm
+    cut a into 6
+    b = row 2 a
+    press b into round
+    stretch b to 5mm
+    eye = rod white 2mm
+    c = ring 3 a, b around eye packed with white
+    keep 20mm of c
+    """
+  expect worksheet(plan.make(text)) == """
+    20 mm of c, 22.8 mm across
+
+    Clay, in units of 1 cubic mm (1,000 units are 1 ml)
+      Color   Start   Cane  Scrap  Leftovers  Of the slice  As a ball
+      white   7,516  5,128  1,910        478         62.8%    24.3 mm
+      red     6,545  3,039  2,805        701         37.2%    23.2 mm
+      Total  14,061  8,167  4,715      1,179
+
+    Steps
+       1. a = blend white to red 18mm
+          Blend 4,455 white and 4,455 red, and roll it up 18 mm across and 35 mm long.
+       2. wrap a in red 1mm
+          Use 2,090 red, as a sheet 59.7 by 35 mm. That makes it 20 mm across and 35 mm long.
+       3. stretch a to 10mm
+          Stretch 35 mm to about 140 mm, and cut out the middle 99 mm.
+       4. cut a into 6
+          Cut 99 mm into 2 of 13 mm for step 5, 3 of 20 mm for step 9, 1 of 13 mm to spare.
+       5. b = row 2 a
+          Squeeze the pieces together until they're 17.73 mm across and 13 mm long.
+       6. press b into round
+          Press it until it's 14.14 mm across and 13 mm long.
+       7. stretch b to 5mm
+          Stretch 13 mm to about 104 mm, and cut out the middle 20 mm.
+       8. eye = rod white 2mm
+          Roll 63 white into a rod 2 mm across and 20 mm long.
+       9. c = ring 3 a, b around eye packed with white
+          Pack the gaps with 2,998 white. That makes it 22.8 mm across and 20 mm long.
+      10. keep 20mm of c
+          The finished cane is 22.8 mm across and 20 mm long.
+
+    Details that get thinner than 0.3 mm
+      Step 7 (line 11) makes the red wrap of step 2 too thin: 0.152 mm.
+
+    """
+}
