@@ -1,17 +1,21 @@
-// cane RECIPE
+// cane RECIPE FOLDER
 //
-// Reads a recipe and prints its worksheet.
+// Reads a recipe, draws it in the folder and prints its worksheet.
 import cli
 import io
 import system
-import ./plan
+import ./pictures
+import ./plan { Plan }
 import ./report
 import ./words { Mistake }
 
-// Works out how much clay of each color a cane takes.
-data Options { recipe: cli.File }
+// Works out how much clay of each color a cane takes, and draws each of its stages.
+data Options {
+  recipe: cli.File,  // the recipe to follow
+  folder: cli.File,  // where to write the pictures
+}
 
-Options is cli.Cli { recipe as "RECIPE" }
+Options is cli.Cli { recipe as "RECIPE", folder as "FOLDER" }
 
 const bad_recipe: u8 = 1
 const bad_input: u8 = 2
@@ -21,11 +25,48 @@ fn complain(exit_code: u8, message: Str) -> u8 {
   io.report(exit_code, "cane: {system.unquoted_line(message)}")
 }
 
+type WouldReplaceRecipe {}
+
+fn save_pictures(planned: Plan, options: Options) {
+  folder = options.folder.path()
+  io.make_folders(folder)
+  for at in 0..planned.stages.size {
+    save(options, pictures.stage_name(at), pictures.stage(planned, at))
+  }
+
+  save(options, "slice.svg", pictures.slice(planned))
+  save(options, "overview.svg", pictures.overview(planned))
+
+  // A longer recipe may have left pictures of stages that no longer exist.
+  var stale = planned.stages.size
+  while io.exists("{folder}/{pictures.stage_name(stale)}") {
+    io.remove(picture_path(options, pictures.stage_name(stale)))
+    stale += 1
+  }
+}
+
+fn save(options: Options, name: Str, svg: Str) {
+  io.save(picture_path(options, name), svg, durable: false)
+}
+
+fn picture_path(options: Options, name: Str) -> Path {
+  path: Path = "{options.folder.path()}/{name}"
+  if io.is_same_file(path, options.recipe.path()) { fail WouldReplaceRecipe {} }
+  path
+}
+
 fn main() -> u8 {
   options = cli.read<Options>("cane") catch e { return cli.report(e) }
   text = io.read_text(options.recipe.path()) catch e { return complain(bad_input, "{e}") }
   planned = plan.make(text) catch Mistake { line, message } {
     return complain(bad_recipe, "{options.recipe.text()}:{line}: {message}")
+  }
+
+  save_pictures(planned, options) catch e {
+    return match e {
+      WouldReplaceRecipe(_) => complain(bad_input, "the recipe has the name of one of the pictures")
+      io.Error(reason) => complain(lost_output, "{reason}")
+    }
   }
 
   io.with_stdout(print => print(report.worksheet(planned))) catch e {

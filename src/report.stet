@@ -125,7 +125,7 @@ fn complaint(plan: Plan, warning: Warning) -> Text {
   "{culprit} makes the {detail_name(plan, detail)} of step {detail + 1} too thin: {thickness} mm."
 }
 
-fn detail_name(plan: Plan, step: Size) -> Text {
+pub fn detail_name(plan: Plan, step: Size) -> Text {
   colors = plan.recipe.colors
   match plan.stages[step].step.action {
     :rod(color, _) => "{colors[color].name} rod"
