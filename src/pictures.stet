@@ -1,6 +1,8 @@
 // Draws a plan's cross sections as SVG.
 import markup
+import unicode/wrapping
 import ./geometry { Point, bounds }
+import ./lengths { Gain, million }
 import ./plan { Plan }
 import ./recipe { Color }
 import ./report { millimeters }
@@ -8,7 +10,7 @@ import ./section { Paint, Section }
 
 // A card has one cross section above its caption. These are in pixels.
 const card_width = 600
-const card_height = 680
+const card_height = 700
 const drawing_size = 500
 
 // Corners are rounded to this fraction of a pixel, so that paths have short whole numbers.
@@ -21,7 +23,8 @@ pub fn stage(plan: Plan, at: Size) -> Text {
 }
 
 pub fn slice(plan: Plan) -> Text {
-  document(card_width, card_height, card(plan.slice(), plan.recipe.colors, report.summary(plan)))
+  picture = drawing(plan.slice(), plan.recipe.colors)
+  document(card_width, card_height, card(picture, plan.slice(), report.summary(plan)))
 }
 
 // Returns every stage on one sheet, at half size.
@@ -49,45 +52,89 @@ fn document(width: Int, height: Int, content: Html) -> Text {
 
 fn stage_card(plan: Plan, at: Size) -> Html {
   shown = plan.stages[at]
-  picture = card(shown.section, plan.recipe.colors, "{at + 1}. {shown.step.text}")
+  whole = drawing(shown.section, plan.recipe.colors)
+  picture = match shown.step.action {
+    :stretch(_) => within_old_outline(whole, shown.section, plan.links[at].gain)
+    :cut(count) => in_pieces(whole, count, at + 1)
+    else => whole
+  }
+
+  captioned = card(picture, shown.section, "{at + 1}. {shown.step.text}")
   lost = plan.warnings.filter(warning => warning.step == at)
-  if lost.is_empty() { return picture }
+  if lost.is_empty() { return captioned }
   names = lost.map(warning => report.detail_name(plan, warning.reading.detail))
-  "{picture}<g fill='#b3261e'>{text_line("Too thin: {names.join(", ")}", 662)}</g>\n"
+  "{captioned}<g fill='#b3261e'>{text_rows("Too thin: {names.join(", ")}", 668, 1)}</g>\n"
 }
 
-fn card(cane: Section, colors: [Color], caption: Str) -> Html {
-  view = View.fitting(cane)
-  var paths = List<Html>()
-  draw(cane, view, colors, edit paths)
+// Each card has its own scale, so it says how large the cane is.
+fn card(picture: Html, cane: Section, caption: Str) -> Html {
+  box = bounds(cane.outline)
+  (wide, high) = (millimeters(box.width()), millimeters(box.height()))
+  size = if wide == high { wide } else { "{wide} × {high}" }
   middle = card_width / 2
   """
     <g transform="translate({middle} {middle - 20}) scale({1.0 / F64(subpixels)})">
-    <path d="{view.path(cane.outline)}" fill="#c9c0b2" stroke="#c9c0b2" stroke-width="{4 * subpixels}" stroke-linejoin="round"/>
-    {paths}</g>
-    {ruler(cane)}{text_line(caption, 628)}
+    {picture}</g>
+    <g fill="#6b6357">{text_rows(size, 570, 1)}</g>
+    {text_rows(caption, 608, 2)}
     """
 }
 
-// Marks the cane's width, since each card has its own scale.
-fn ruler(cane: Section) -> Html {
-  across = bounds(cane.outline).width()
-  half = (F64(drawing_size) * across / cane.width() / 2.0).round()
-  middle = card_width / 2
-  path = "M{F64(middle) - half} 552v12m0 -6h{2.0 * half}m0 -6v12"
+// Text that doesn't fit in `most_rows` is cut short. The worksheet has all of it.
+fn text_rows(text: Str, top: Int, most_rows: Size) -> Html {
+  row_length = 48
+  rows = wrapping.at_spaces(text, F64(row_length), word => F64(word.char_count()))
+  var lines = List<Html>()
+  for at, row in rows.first_items(most_rows) {
+    is_cut = row.char_count() > row_length or (at + 1 == most_rows and rows.size > most_rows)
+    shown: Text = if is_cut { "{row.first_bytes(row_length)}…" } else { row }
+    lines.push("<text x='{card_width / 2}' y='{top + 28 * at}' font-size='22'>{shown}</text>\n")
+  }
+
+  Html.join(lines)
+}
+
+// Shows a stretched cane to scale, inside a dashed line for the size that it was.
+fn within_old_outline(picture: Html, cane: Section, gain: Gain) -> Html {
+  shrink = (F64(million) / F64(gain)).sqrt()
   """
-    <path d="{path}" fill="none" stroke="#7d7467" stroke-width="1.5"/>
-    <text x="{middle}" y="586" font-size="20" fill="#6b6357">{millimeters(across)}</text>
+    <path d="{View.fitting(cane).path(cane.outline)}" fill="none" stroke="#9a8f7f" stroke-width="{2 * subpixels}" stroke-dasharray="{8 * subpixels}"/>
+    <g transform="scale({shrink})">
+    {picture}</g>
 
     """
 }
 
-// A long line is set smaller, and one that still wouldn't fit is cut short.
-fn text_line(text: Str, y: Int) -> Html {
-  most = 76
-  shown: Text = if text.size > most { "{text.first_bytes(most - 1)}…" } else { text }
-  size = min(24, 1000 / shown.char_count())
-  "<text x='{card_width / 2}' y='{y}' font-size='{size}'>{shown}</text>\n"
+// Lays out copies of a picture in a grid.
+fn in_pieces(picture: Html, count: Size, step_number: Int) -> Html {
+  columns = (count - 1).isqrt() + 1
+  rows = count.ceil_div(columns)
+  half_pitch = drawing_size * subpixels * 11 / 20
+  var copies = List<Html>()
+  for at in 0..count {
+    x = (2 * (at % columns) + 1 - columns) * half_pitch
+    y = (2 * (at / columns) + 1 - rows) * half_pitch
+    copies.push("<use href='#piece-{step_number}' x='{x}' y='{y}'/>\n")
+  }
+
+  """
+    <defs><g id="piece-{step_number}">
+    {picture}</g></defs>
+    <g transform="scale({1.0 / (1.1 * F64(columns) - 0.1)})">
+    {copies}</g>
+
+    """
+}
+
+// Draws a cane around the origin, in subpixels. A faint edge sets pale clay off from the card.
+fn drawing(cane: Section, colors: [Color]) -> Html {
+  view = View.fitting(cane)
+  var paths = List<Html>()
+  draw(cane, view, colors, edit paths)
+  """
+    <path d="{view.path(cane.outline)}" fill="#c9c0b2" stroke="#c9c0b2" stroke-width="{4 * subpixels}" stroke-linejoin="round"/>
+    {paths}
+    """
 }
 
 fn draw(part: Section, view: View, colors: [Color], edit paths: List<Html>) {

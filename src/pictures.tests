@@ -59,3 +59,16 @@ test "the overview has every step" {
   svg = overview(planned)
   for at, shown in planned.stages { expect svg.contains(">{at + 1}. {shown.step.text}<") }
 }
+
+test "a stretch is drawn to scale, and a cut as its pieces" {
+  planned =
+    plan.make("color a #000000\nc = rod a 8mm\nstretch c to 2mm\ncut c into 5\nkeep 1mm of c")
+  expect stage(planned, 1).contains("scale(0.25)")
+  expect stage(planned, 2).count("<use href='#piece-3'") == 5
+}
+
+test "a long caption is wrapped, and then cut short" {
+  expect text_rows("petal, ".repeat(10), 0, 2).text().count("petal") == 10
+  expect text_rows("petal, ".repeat(30), 0, 2).text().ends_with("…</text>\n")
+  expect text_rows("é".repeat(99), 0, 2).text().count("é") <= 48
+}

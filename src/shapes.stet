@@ -24,7 +24,7 @@ pub fn Shape.outline(self, wanted_area: F64) -> Polygon {
     :square => rectangle(1.0, 1.0)
     :triangle => regular(3, 1.0)
     :hexagon => regular(6, 1.0)
-    :petal => [point(0.0, -2.0)] + arc(point(0.0, 0.0), -pi / 6.0, pi * 7.0 / 6.0)
+    :petal => petal()
     :leaf => leaf()
     :wedge(count) => wedge(count)
   }
@@ -45,6 +45,12 @@ fn regular(sides: Int, inradius: F64) -> Polygon {
 fn arc(center: Point, from: F64, to: F64) -> List<Point> {
   sides = ((to - from) / tau * F64(circle_sides)).ceil().to_int() else panic("an arc is finite")
   List.filled_by(sides + 1, at => center + direction(from + (to - from) * F64(at) / F64(sides)))
+}
+
+// A teardrop whose tip is a fifth of a turn wide.
+fn petal() -> Polygon {
+  half_tip = pi / 5.0
+  [point(0.0, -1.0 / half_tip.sin())] + arc(point(0.0, 0.0), -half_tip, pi + half_tip)
 }
 
 fn leaf() -> Polygon {
