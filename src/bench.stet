@@ -8,6 +8,9 @@ import ./words { Mistake, widest }
 // Each bundle of bundles multiplies the drawing, so a short recipe could otherwise fill any memory.
 const most_corners = 20_000_000
 
+// A piece that's a smaller share of a bundle than this has a space too thin for floats to describe.
+const least_share = 1e-9
+
 // Clay that a step takes from the packet, by the area that it covers in square millimeters.
 pub data Addition { color: ColorId, area: F64 }
 
@@ -42,6 +45,11 @@ fn Bench.perform(edit self, step: Step) {
   if step.action is not :keep(_) and @by_name.get(step.name) is some(at) and @stages[at].spare > 0 {
     left = @stages[at].spare.with_noun("piece", "pieces")
     fail mistake(step, "{step.name} still has {left}, so start this line with a new name and `=`")
+  }
+
+  areas = pieces.map(piece => piece.area())
+  if areas.min() is some(least) and least < areas.sum() * least_share {
+    fail mistake(step, "one of these pieces is less than a billionth of the bundle")
   }
 
   made = make(step, @stages.size, pieces)

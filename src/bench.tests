@@ -62,3 +62,10 @@ test "a pattern that keeps doubling is stopped" {
   doubling = "cut a into 2\na = stack 2 a\nstretch a to 5mm\n".repeat(40)
   expect complaint("{doubling}keep 1mm of a", 5000).ends_with("too many parts to draw")
 }
+
+test "a speck can't be squeezed around a huge core" {
+  speck = "cut a into 1000\na = row 1000 a\nstretch a to 0.01mm\ncut a into 2\n"
+  expect complaint("{speck}core = rod white 9000mm\nb = ring 2 a around core\nkeep 1mm of b")
+    == "9: one of these pieces is less than a billionth of the bundle"
+  expect complaint("{speck}core = rod white 9mm\nb = ring 2 a around core\nkeep 1mm of b") == "none"
+}
