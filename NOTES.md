@@ -12,3 +12,14 @@
 4. A detail that gets too thin is always reported, once, at the first step that makes it so.
 5. No piece of cane is used twice.
 6. The pictures show the same cane that the amounts are for.
+
+## Other rules
+- A wrap's thickness is its area over its length. A rod's or a blend's is the short side of a rectangle with its area and perimeter, or its diameter if it's more compact than that. Both are rounded to 0.001 mm, and a detail of exactly `finest` survives.
+- Packing, and the bands within a blend, aren't details. A wrap is one even if it lies against its own color.
+- A detail that's too thin stays in the pictures and the amounts. It's reported even if a later step thickens it.
+- A spare piece is as long as the first piece that's used from the same cut.
+- A cane that never goes into the one that's kept is a mistake, since it has no length to work back from. So are a stretch that doesn't narrow a cane, and a bundle of one piece.
+- A circle is drawn with 96 sides, so a round rod's amount is 0.04% generous. Each amount is rounded up to a whole unit.
+- Each picture has its own scale, and gives its size. A stretch is drawn inside a dashed line for the size that it was.
+- A run replaces its pictures in the folder, and removes the higher-numbered stages that a longer recipe left there. It refuses to replace or remove the recipe itself.
+- These limits keep the arithmetic and memory sound, and a recipe that's past one is refused at that line: sizes from 0.01 mm to 10 m, lengths up to 1 km, counts up to 1,000, wedges from a half to a 360th of a circle, no piece under a billionth of its bundle, and 20 million corners in all the stages' drawings together.
