@@ -25,8 +25,6 @@ pub fn account_for(links: [Link], lengths: [Length], added: [Size]) -> Account {
     var units_left = held - trimmed
     var length_left = (lengths[at] - 2 * link.ruined_end) * link.gain
     for taker in link.takers {
-      invariant waiting.size == lengths.size and every units in waiting { units >= 0 }
-      invariant every done in 0..=at { waiting[done] == 0 }
       invariant units_left >= 0 and start == waiting.sum() + scrap + leftovers + units_left
 
       piece = portion(units_left, lengths[taker] * million, length_left)

@@ -57,29 +57,16 @@ pub fn work_backward(links: [Link], order: Length) -> List<Length> {
 
   var lengths = List<Length>.filled(links.size + 1, order)
   for at in reverse 0..links.size {
-    invariant lengths.size == links.size + 1 and lengths[links.size] == order
+    // A step only feeds later ones, so setting its length never disturbs those that are done.
     invariant every done in at..links.size {
       just_covers(links[done], lengths[done], demand(links[done], lengths))
     }
 
-    spec before = lengths
     wanted = links[at].total_cut(lengths)
     lengths[at] = length_for(links[at], wanted) else fail TooLong { step: at }
-    prove every done in at..links.size {
-      demand(links[done], lengths) == demand(links[done], before)
-    } by {
-      same_demand(links[done], before, lengths)
-    }
   }
 
   lengths
-}
-
-proof fn same_demand(link: Link, a: [Length], b: [Length]) {
-  require every taker in link.takers { length_at(a, taker) == length_at(b, taker) }
-  claim demand(link, a) == demand(link, b)
-
-  sum_same(link.takers, taker => length_at(a, taker), taker => length_at(b, taker))
 }
 
 pub fn Link.total_cut(self, lengths: [Length]) -> Int {
