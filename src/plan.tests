@@ -1,4 +1,4 @@
-const palette = "color red #ff0000\ncolor white #ffffff\ncolor blue #0000ff\n"
+import ./samples { Sample, palette }
 
 test "the amounts for a bullseye, as worked by hand" {
   plan = make(
@@ -19,6 +19,22 @@ test "the amounts for a bullseye, as worked by hand" {
     Account { start: 0, cane: 0, scrap: 0, leftovers: 0 },
   ]
   expect plan.warnings == []
+}
+
+test "each stretch allows for the ends that the recipe sets" {
+  steps = "a = rod red 20mm\nstretch a to 10mm\nstretch a to 5mm\nkeep 160mm of a"
+  for (setting, first, second) in [
+    ("ends 0mm", 10, 40),
+    ("", 23, 50),
+    ("ends 12mm", 40, 64),
+    ("ends 300000mm", 750_010, 600_040),
+  ] {
+    expect make("{palette}{setting}\n{steps}").lengths == [first, first, second, 160]
+  }
+
+  // The first stretch ruins 24 mm of 40, and the second 24 mm of 64, which leaves a quarter.
+  expect make("{palette}ends 12mm\n{steps}").accounts[0]
+    == Account { start: 12_571, cane: 3142, scrap: 9429, leftovers: 0 }
 }
 
 fn blamed(steps: Str) -> List<(Size, Size, Size)> {
@@ -54,50 +70,8 @@ test "a recipe that needs too much cane is refused" {
   }
 }
 
-type Hue = red | white | blue
-type Outline = round | square | triangle | hexagon | petal | leaf
-type Few = Int where 2 <= it <= 4
-type Degrees = Int where 0 <= it < 360
-type Order = Int where 1 <= it <= 300
-type Layout = row | stack | ring | packed
-
-type Move =
-  | wrap(Hue)
-  | press(Outline, Degrees)
-  | wedge(Few)
-  | stretch(Few)
-  | bundle(Layout, count: Few, has_spare: Bool)
-  | flower(Hue, is_packed: Bool)
-
-// Returns lines that take the cane `a` and leave a new one. `pile` is a name that's free. A cane is
-// wrapped before it's stretched, so that it's sure to be wide enough.
-fn Move.lines(self, pile: Str) -> Text {
-  match self {
-    :wrap(hue) => "wrap a in {hue.name} 0.7mm"
-    :press(outline, degrees) => "press a turned {degrees} into {outline.name}"
-    :wedge(count) => "press a flipped into wedge {count * 3}"
-    :stretch(width) => "wrap a in white 4mm\nstretch a to {width * 2}mm"
-    :bundle(layout, count, has_spare) => {
-      cut = "{pile} = cut a into {if has_spare { count + 1 } else { count }}"
-      if layout is :packed { return "{cut}\na = ring {count} {pile} packed with blue" }
-      "{cut}\na = {layout.name} {count} {pile}"
-    }
-    :flower(hue, is_packed) => {
-      eye = "cut a into 3\neye = wrap a in {hue.name} 4mm\nstretch eye to 3mm"
-      packing = if is_packed { " packed with blue" } else { "" }
-      "{eye}\na = ring 2 a around eye{packing}"
-    }
-  }
-}
-
-fn recipe_for(moves: [Move], order: Order) -> Text {
-  var text = "{palette}a = blend red to white 9mm\n"
-  for at, move in moves { text.add(move.lines("pile{at}") + "\n") }
-  "{text}keep {order}mm of a"
-}
-
-test "every picture has the colors that went into it" (moves: [Move; 4]) {
-  plan = make(recipe_for(moves, 10))
+test "every picture has the colors that went into it" (sample: Sample) {
+  plan = make(sample.recipe())
   for stage in plan.stages {
     var areas = [0.0; 3]
     for added in stage.additions { areas[added.color] += added.area }
@@ -112,19 +86,19 @@ test "every picture has the colors that went into it" (moves: [Move; 4]) {
   }
 }
 
-test "the clay that reaches the cane is what its slice shows" (moves: [Move; 4], order: Order) {
-  plan = make(recipe_for(moves, order))
+test "the clay that reaches the cane is what its slice shows" (sample: Sample) {
+  plan = make(sample.recipe())
 
   // A step rounds by up to a unit when it adds clay, and by half a unit when it trims or cuts.
   rounding = F64(plan.stages.sum(stage => 2 + stage.takers.size))
   for color, account in plan.accounts {
-    volume = plan.slice().area_of(color) * F64(order)
+    volume = plan.slice().area_of(color) * F64(sample.order)
     expect F64(account.cane).is_near(volume, rounding + volume * 1e-5)
   }
 }
 
-test "a maker who follows the lengths never runs short" (moves: [Move; 4], order: Order) {
-  plan = make(recipe_for(moves, order))
+test "a maker who follows the lengths never runs short" (sample: Sample) {
+  plan = make(sample.recipe())
 
   // This follows the clay by its volume, and uses none of the plan's links.
   var left = List<F64>()
@@ -136,13 +110,12 @@ test "a maker who follows the lengths never runs short" (moves: [Move; 4], order
     }
 
     if stage.step.action is :stretch(_) {
-      left.push(
-        (length - 10.0) * plan.stages[stage.sources[0]].section.area() / stage.section.area()
-      )
+      middle = length - 2.0 * F64(sample.ends)
+      left.push(middle * plan.stages[stage.sources[0]].section.area() / stage.section.area())
     } else {
       left.push(length)
     }
   }
 
-  expect plan.lengths.last() == order
+  expect plan.lengths.last() == sample.order
 }

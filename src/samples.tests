@@ -1,0 +1,55 @@
+// Generated recipes for the other modules' tests. Every one of them is valid.
+
+pub const palette = "color red #ff0000\ncolor white #ffffff\ncolor blue #0000ff\n"
+
+type Hue = red | white | blue
+type Outline = round | square | triangle | hexagon | petal | leaf
+type Few = Int where 2 <= it <= 4
+type Degrees = Int where 0 <= it < 360
+type Order = Int where 1 <= it <= 300
+type Ends = Int where 0 <= it <= 40
+type Hundredths = Int where 1 <= it <= 99
+type Layout = row | stack | ring | packed
+
+type Move =
+  | wrap(Hue)
+  | press(Outline, Degrees)
+  | wedge(Few)
+  | stretch(Few)
+  | bundle(Layout, count: Few, has_spare: Bool)
+  | flower(Hue, is_packed: Bool)
+  | vein(Hue, Few)
+
+// Returns lines that take the cane `a` and leave a new one. `pile` is a name that's free. A cane is
+// wrapped before it's stretched, so that it's sure to be wide enough.
+fn Move.lines(self, pile: Str) -> Text {
+  match self {
+    :wrap(hue) => "wrap a in {hue.name} 0.7mm"
+    :press(outline, degrees) => "press a turned {degrees} into {outline.name}"
+    :wedge(count) => "press a flipped into wedge {count * 3}"
+    :stretch(width) => "wrap a in white 4mm\nstretch a to {width * 2}mm"
+    :bundle(layout, count, has_spare) => {
+      cut = "{pile} = cut a into {if has_spare { count + 1 } else { count }}"
+      if layout is :packed { return "{cut}\na = ring {count} {pile} packed with blue" }
+      "{cut}\na = {layout.name} {count} {pile}"
+    }
+    :flower(hue, is_packed) => {
+      eye = "cut a into 3\neye = wrap a in {hue.name} 4mm\nstretch eye to 3mm"
+      packing = if is_packed { " packed with blue" } else { "" }
+      "{eye}\na = ring 2 a around eye{packing}"
+    }
+    :vein(hue, width) => {
+      vein = "vein = rod {hue.name} {width}mm\nwrap vein in blue 0.4mm"
+      "cut a into 2\n{vein}\na = row a, vein, a flipped"
+    }
+  }
+}
+
+pub data Sample { moves: [Move; 4], order: Order, ends: Ends, finest_hundredths: Hundredths }
+
+pub fn Sample.recipe(self) -> Text {
+  var text = "{palette}ends {@ends}mm\nfinest 0.{@finest_hundredths.zero_pad(2)}mm\n"
+  text.add("a = blend red to white 9mm\n")
+  for at, move in @moves { text.add(move.lines("pile{at}") + "\n") }
+  "{text}keep {@order}mm of a"
+}
