@@ -21,6 +21,7 @@ pub data Stage {
   takers: List<Size> = [],  // The later stage that takes each piece of this one.
   spare: Size,              // How many pieces nothing has taken.
   sources: List<Size>,      // The earlier stage that each of its own pieces came from.
+  width_before: Size,       // That of its first piece, once turned, in picometers. A new rod has 0.
 }
 
 type Bench { stages: List<Stage> = [], by_name: Map<Text, Size> = Map(), corners_left: Int }
@@ -52,6 +53,7 @@ fn Bench.perform(edit self, step: Step) {
     fail mistake(step, "one of these pieces is less than a billionth of the bundle")
   }
 
+  width_before = picometers(pieces.first()?.width() else 0.0)
   made = make(step, @stages.size, pieces)
   if made.width() > F64(widest) + 0.005 {
     fail mistake(step, "{step.name} would be more than ten meters across")
@@ -62,7 +64,11 @@ fn Bench.perform(edit self, step: Step) {
   @by_name[step.name] = @stages.size
   spare = if step.action is :cut(count) { count } else { 1 }
   additions = additions_of(step.action, made)
-  @stages.push(Stage { step, section: made, additions, spare, sources })
+  @stages.push(Stage { step, section: made, additions, spare, sources, width_before })
+}
+
+fn picometers(millimeters: F64) -> Size {
+  (millimeters * 1e9).round().to_int() else panic("widths are limited")
 }
 
 fn too_intricate(step: Step) -> Mistake {

@@ -1,5 +1,5 @@
 // Follows the clay of one color forward through a plan, in whole units of one cubic millimeter.
-import ./lengths { Length, Link, flows_forward, million }
+import ./lengths { Length, Link, flows_forward }
 
 pub data Account { start: Int, cane: Int, scrap: Int, leftovers: Int }
 
@@ -23,14 +23,14 @@ pub fn account_for(links: [Link], lengths: [Length], added: [Size]) -> Account {
     scrap += trimmed
 
     var units_left = held - trimmed
-    var length_left = (lengths[at] - 2 * link.ruined_end) * link.gain
+    var length_left = (lengths[at] - 2 * link.ruined_end) * link.gain.to
     for taker in link.takers {
       invariant units_left >= 0 and start == waiting.sum() + scrap + leftovers + units_left
 
-      piece = portion(units_left, lengths[taker] * million, length_left)
+      piece = portion(units_left, lengths[taker] * link.gain.from, length_left)
       waiting[taker] += piece
       units_left -= piece
-      length_left -= lengths[taker] * million
+      length_left -= lengths[taker] * link.gain.from
     }
 
     leftovers += units_left

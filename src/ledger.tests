@@ -1,7 +1,9 @@
-const rod = Link { ruined_end: 0, gain: million, takers: [1], spare: 0 }
+import ./lengths { Gain, no_gain }
+
+const rod = Link { ruined_end: 0, gain: no_gain, takers: [1], spare: 0 }
 
 test "trimmed ends are scrap, and a cane's extra length is left over" {
-  halving = Link { ruined_end: 5, gain: 4 * million, takers: [2], spare: 0 }
+  halving = Link { ruined_end: 5, gain: Gain { from: 1, to: 4 }, takers: [2], spare: 0 }
   expect account_for([rod, halving], [36, 36, 101], [3600, 0])
     == Account { start: 3600, cane: 2525, scrap: 1000, leftovers: 75 }
 }

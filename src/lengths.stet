@@ -1,13 +1,40 @@
 // Works backward from the finished cane to the length of clay that each step has to start with.
-import ./words { longest }
+import ./words { Width, longest }
 
 // In whole millimeters.
 pub type Length = Int where 1 <= it <= longest
 
-pub const million = 1_000_000
+// A step turns every `from` millimeters of cane into `to`.
+pub data Gain { from: Int, to: Int } where 1 <= from <= to
 
-// How many times longer a step makes a cane, in millionths.
-pub type Gain = Int where it >= million
+pub const no_gain = Gain { from: 1, to: 1 }
+
+pub fn Gain.ratio(self) -> F64 { F64(@to) / F64(@from) }
+
+// A picometer is a billionth of a millimeter. That's coarse enough to hide the rounding of floats
+// in a measured width, and finer than an atom.
+const picometers_per_hundredth = 10_000_000
+
+pub spec fn in_picometers(width: Width) -> Int { width.units * picometers_per_hundredth }
+
+pub spec fn squared(size: Int) -> Int { size * size }
+
+// Clay keeps its volume, so a cane gains in length what it loses in area. `before` is the cane's
+// width in picometers.
+pub fn Gain.of_stretch(before: Size, after: Width) -> Gain {
+  require before >= after.units * picometers_per_hundredth
+
+  // It never promises more cane than there's clay for, and is less than a millionth too low.
+  claim result.to * squared(in_picometers(after)) <= result.from * squared(before)
+  claim (result.to + 1) * squared(in_picometers(after)) > result.from * squared(before)
+  claim result.from >= 1_000_000
+
+  // `from` is a multiple of the new area, so the gain between two of a recipe's sizes is exact.
+  new_area = after.units * after.units
+  scale = 1_000_000.ceil_div(new_area)
+  to = i128(before) * before * scale / (picometers_per_hundredth * picometers_per_hundredth)
+  Gain { from: new_area * scale, to: Int(to) }
+}
 
 // What a step does to a cane's length, and where the result goes.
 pub data Link {
@@ -26,8 +53,10 @@ pub fn flows_forward(links: [Link]) -> Bool {
   }
 }
 
-// The cane that's left of `length` once its ends are trimmed, in millionths of a millimeter.
-pub spec fn usable(link: Link, length: Int) -> Int { (length - 2 * link.ruined_end) * link.gain }
+// Whether `length` makes at least `wanted` millimeters, once its ends are trimmed.
+pub spec fn covers(link: Link, length: Int, wanted: Int) -> Bool {
+  wanted * link.gain.from <= (length - 2 * link.ruined_end) * link.gain.to
+}
 
 // All the pieces that are cut from a step's result, end to end, in millimeters.
 pub spec fn demand(link: Link, lengths: [Length]) -> Int {
@@ -41,7 +70,7 @@ pub spec fn length_at(lengths: [Length], step: Int) -> Int {
 
 // The length is enough, and a millimeter less wouldn't be.
 pub spec fn just_covers(link: Link, length: Int, wanted: Int) -> Bool {
-  usable(link, length - 1) < wanted * million <= usable(link, length)
+  covers(link, length, wanted) and not covers(link, length - 1, wanted)
 }
 
 // Returns the length of each piece that each step starts with.
@@ -82,8 +111,8 @@ pub fn Link.total_cut(self, lengths: [Length]) -> Int {
 fn length_for(link: Link, wanted: Int) -> Length? {
   require wanted >= 1
   claim if result is some(length) { just_covers(link, length, wanted) }
-  claim if result is none { usable(link, longest) < wanted * million }
+  claim if result is none { not covers(link, longest, wanted) }
 
-  middle = try wanted.mul_div(million, link.gain, :ceiling)
+  middle = try wanted.mul_div(link.gain.from, link.gain.to, :ceiling)
   Length.of(middle + 2 * link.ruined_end)
 }

@@ -2,7 +2,7 @@
 import markup
 import unicode/wrapping
 import ./geometry { Point, bounds }
-import ./lengths { Gain, million }
+import ./lengths { Gain }
 import ./plan { Plan }
 import ./recipe { Color }
 import ./report { millimeters }
@@ -96,7 +96,7 @@ fn text_rows(text: Str, top: Int, most_rows: Size) -> Html {
 
 // Shows a stretched cane to scale, inside a dashed line for the size that it was.
 fn within_old_outline(picture: Html, cane: Section, gain: Gain) -> Html {
-  shrink = (F64(million) / F64(gain)).sqrt()
+  shrink = (1.0 / gain.ratio()).sqrt()
   """
     <path d="{View.fitting(cane).path(cane.outline)}" fill="none" stroke="#9a8f7f" stroke-width="{2 * subpixels}" stroke-dasharray="{8 * subpixels}"/>
     <g transform="scale({shrink})">

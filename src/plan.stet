@@ -2,7 +2,7 @@
 import ./bench { Stage }
 import ./blame { Reading, Warning }
 import ./ledger { Account }
-import ./lengths { Gain, Length, Link, million }
+import ./lengths { Gain, Length, Link, no_gain }
 import ./recipe { Recipe }
 import ./section { ColorId, Section }
 import ./words { Mistake }
@@ -21,7 +21,7 @@ pub fn make(text: Str) -> Plan {
   stages = bench.follow(parsed)
   :keep(order) = stages[stages.size - 1].step.action else panic("a recipe ends with `keep`")
   making = stages[..stages.size - 1]
-  links = making.map(stage => link_for(stage, stages, parsed.ends))
+  links = making.map(stage => link_for(stage, parsed.ends))
   needed = lengths.work_backward(links, order) catch e {
     message = "this step would need more than a kilometer of cane"
     fail Mistake { line: stages[e.step].step.line, message }
@@ -39,14 +39,10 @@ pub fn make(text: Str) -> Plan {
 
 pub fn Plan.slice(self) -> read Section { @stages[@stages.size - 1].section }
 
-fn link_for(stage: Stage, stages: [Stage], ends: Size) -> Link {
-  unchanged = Link { ruined_end: 0, gain: million, takers: stage.takers, spare: stage.spare }
-  if stage.step.action is not :stretch(_) { return unchanged }
-
-  // Clay keeps its volume, so a cane gains in length what it loses in area.
-  ratio = stages[stage.sources[0]].section.area() / stage.section.area()
-  gain: Gain = (ratio * F64(million)).round().to_int() else panic("widths are limited")
-  Link { ..unchanged, ruined_end: ends, gain }
+fn link_for(stage: Stage, ends: Size) -> Link {
+  unchanged = Link { ruined_end: 0, gain: no_gain, takers: stage.takers, spare: stage.spare }
+  :stretch(width) = stage.step.action else return unchanged
+  Link { ..unchanged, ruined_end: ends, gain: Gain.of_stretch(stage.width_before, width) }
 }
 
 // Returns how much of a color a step takes from the packet, rounded up to whole units.

@@ -1,4 +1,5 @@
 import ./samples { Sample, palette }
+import ./words { Width }
 
 test "the amounts for a bullseye, as worked by hand" {
   plan = make(
@@ -35,6 +36,42 @@ test "each stretch allows for the ends that the recipe sets" {
   // The first stretch ruins 24 mm of 40, and the second 24 mm of 64, which leaves a quarter.
   expect make("{palette}ends 12mm\n{steps}").accounts[0]
     == Account { start: 12_571, cane: 3142, scrap: 9429, leftovers: 0 }
+}
+
+fn first_length(steps: Str) -> Length { make(palette + steps).lengths[0] }
+
+test "a length that's a hair short isn't enough" {
+  // 849 mm would yield 964.9998 mm.
+  expect first_length("a = rod red 37mm\nstretch a to 34.5mm\nkeep 965mm of a") == 850
+}
+
+test "a length that's exactly enough gets nothing added" {
+  expect first_length("a = rod red 20mm\nstretch a to 15mm\nkeep 160mm of a") == 100
+  expect first_length("a = rod red 10mm\nstretch a to 3mm\nkeep 100mm of a") == 19
+}
+
+test "a piece is measured after it's turned" {
+  // This square is 10.02 mm along a side, and so 14.17 mm from corner to corner.
+  square = "a = rod red 11.3mm\npress a into square"
+  expect first_length("{square}\nstretch a to 10mm\nkeep 100mm of a") == 110
+  expect first_length("{square}\nstretch a turned 45 to 10mm\nkeep 100mm of a") == 60
+}
+
+test "the slightest and the greatest stretch" {
+  widest = "a = rod red 10000mm"
+  expect first_length("ends 0mm\n{widest}\nstretch a to 9999.99mm\nkeep 1000000mm of a") == 999_999
+  to_a_thread = "press a into square\nstretch a turned 45 to 0.01mm"
+  expect first_length("{widest}\n{to_a_thread}\nkeep 1000000mm of a") == 11
+}
+
+type Order = Int where 1 <= it <= 999_990
+
+test "a rod's length is the least that has the volume" (a: Width, b: Width, order: Order) {
+  if a == b { return }
+  (wide, narrow) = (max(a, b), min(a, b))
+  steps = "a = rod red {wide}mm\nstretch a to {narrow}mm\nkeep {order}mm of a"
+  volume = order * narrow.units * narrow.units
+  expect first_length(steps) == volume.ceil_div(wide.units * wide.units) + 10
 }
 
 fn blamed(steps: Str) -> List<(Size, Size, Size)> {
@@ -106,7 +143,7 @@ test "a maker who follows the lengths never runs short" (sample: Sample) {
     length = F64(plan.lengths[at])
     for source in stage.sources {
       left[source] -= length
-      expect left[source] > -1e-6 * F64(plan.lengths[source]) - 1e-6 * length
+      expect left[source] > -1e-9 * length
     }
 
     if stage.step.action is :stretch(_) {

@@ -3,7 +3,6 @@ import math { pi }
 import unicode
 import ./blame { Warning }
 import ./ledger { Account }
-import ./lengths { million }
 import ./plan { Plan, units_added }
 
 pub fn worksheet(plan: Plan) -> Text {
@@ -77,7 +76,7 @@ fn instruction(plan: Plan, at: Size) -> Text {
     :press(_) => "Press it until it's {size}."
     :stretch(_) => {
       link = plan.links[at]
-      stretched = (F64(length) * F64(link.gain) / F64(million)).round()
+      stretched = (F64(length) * link.gain.ratio()).round()
       kept = link.total_cut(plan.lengths)
       "Stretch {length} mm to about {stretched} mm, and cut out the middle {kept} mm."
     }
