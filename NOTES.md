@@ -3,7 +3,7 @@
 ## Open questions about the spec
 - **How large is a unit of clay?** The spec doesn't say. It's one cubic millimeter, so that rounding to whole units never shows in a pattern.
 - **Which steps ruin the ends?** Only stretching does. Pressing keeps a cane's area, and so its length.
-- **What is "too thin"?** A rod or a wrap is a detail, and it's too thin when its thinnest copy is, on average, thinner than the recipe's `finest`. A wrap that's pinched at one spot alone isn't reported.
+- **What is "too thin"?** A rod or a wrap is a detail, and it's too thin when its thinnest copy is thinner than the recipe's `finest`. A wrap is judged at its thinnest spot, however short that is, since the line that it draws would break there. A rod is judged as a whole, since any tip tapers to nothing.
 
 ## Rules that must always hold
 1. Pressing, stretching or squeezing a cane never changes a color's share of its cross section.
@@ -14,7 +14,7 @@
 6. The pictures show the same cane that the amounts are for.
 
 ## Other rules
-- A wrap's thickness is its area over its length. A rod's or a blend's is the short side of a rectangle with its area and perimeter, or its diameter if it's more compact than that. Both are rounded to 0.001 mm, and a detail of exactly `finest` survives.
+- A wrap's thickness is the least distance between its inner and outer edges. A rod's or a blend's is the short side of a rectangle with its area and perimeter, or its diameter if it's more compact than that. Both are rounded to 0.001 mm, and a detail of exactly `finest` survives.
 - Packing, and the bands within a blend, aren't details. A wrap is one even if it lies against its own color.
 - A detail that's too thin stays in the pictures and the amounts. It's reported even if a later step thickens it.
 - A spare piece is as long as the first piece that's used from the same cut.

@@ -89,6 +89,18 @@ test "a detail is blamed on the first step that makes it too thin, of any kind" 
   expect blamed("{start}b = rod blue 1mm\na = row a, b{keep}") == [(2, 3, 44)]
 }
 
+test "a wrap is too thin if its sides are, however thick its ends" {
+  expect blamed("""
+    h = rod white 20mm
+    cut h into 2
+    v = rod red 3mm
+    wrap v in blue 0.4mm
+    p = row h, v, h
+    keep 100mm of p
+    """)
+    == [(3, 4, 68)]
+}
+
 test "the thinnest copy of a detail is the one that counts" {
   expect blamed("""
     a = rod red 10mm

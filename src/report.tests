@@ -47,7 +47,7 @@ test "a worksheet with every kind of instruction" {
           The finished cane is 22.8 mm across and 20 mm long.
 
     Details that get thinner than 0.3 mm
-      Step 7 (line 11) makes the red wrap of step 2 too thin: 0.152 mm.
+      Step 6 (line 10) makes the red wrap of step 2 too thin: 0.25 mm.
 
     """
 }

@@ -9,7 +9,8 @@ done
 
 grep -q '^No detail gets thinner' blossom.txt
 grep -q '^No detail gets thinner' dahlia.txt
-test "$(grep -c '^  Step 19 .* too thin' kaleidoscope.txt)" -eq 4
+test "$(grep -c '^  Step 14 .* wrap .* too thin' kaleidoscope.txt)" -eq 2
+test "$(grep -c '^  Step 19 .* rod .* too thin' kaleidoscope.txt)" -eq 2
 
 python3 - */*.svg <<'END'
 import sys
