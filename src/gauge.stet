@@ -1,5 +1,58 @@
 // Measures how thick a region of clay is, in millimeters.
-import ./geometry { Bounds, Point, bounds }
+import ./geometry { Bounds, Point, Polygon, area, bounds, next_corner, perimeter, reach }
+
+// Returns the thickness of a solid region, taken as a whole.
+pub fn breadth(outline: [Point]) -> F64 {
+  (amount, edge) = (area(outline), perimeter(outline))
+
+  // After enough stretching, a detail is too small for floats to tell its corners apart.
+  if amount <= 0.0 { return 0.0 }
+
+  // This is the short side of the rectangle with the same area and perimeter, which suits a strip
+  // however it bends. It's also right for a circle, but makes an oval thicker than it is anywhere.
+  as_rectangle = 4.0 * amount / (edge + max(edge * edge - 16.0 * amount, 0.0).sqrt())
+  min(as_rectangle, least_width(convex_hull(outline)))
+}
+
+fn convex_hull(points: [Point]) -> Polygon {
+  ordered = points.sorted_by(p => (p.x, p.y))
+  half_hull(ordered) + half_hull(ordered.reversed())
+}
+
+// Returns the corners of a path through sorted points that only turns left, without its last.
+fn half_hull(ordered: [Point]) -> List<Point> {
+  var kept = List<Point>()
+  for p in ordered {
+    while kept.last_items(2) is [a, b] and (b - a).cross(p - a) <= 0.0 { _ = kept.pop() }
+    kept.push(p)
+  }
+
+  _ = kept.pop()
+  kept
+}
+
+// Returns the width of the narrowest straight slot that the polygon fits in.
+fn least_width(convex: [Point]) -> F64 {
+  // Rounding can make a corner on a straight edge seem to dip, which mustn't end the search.
+  noise = reach(convex) * 1e-12
+
+  // The slot lies along an edge, and the corner that's opposite moves around as the edge does.
+  var least = F64.infinity(), opposite = 0
+  for at, corner in convex {
+    along = (next_corner(convex, at) - corner).normalize() else continue
+    var height = along.cross(convex[opposite % convex.size] - corner)
+    while opposite < at + convex.size {
+      next_height = along.cross(next_corner(convex, opposite) - corner)
+      if next_height < height - noise { break }
+      height = max(height, next_height)
+      opposite += 1
+    }
+
+    least = min(least, height.abs())
+  }
+
+  least
+}
 
 // Returns the width of the narrowest place between two outlines that don't cross.
 pub fn gap(inner: [Point], outer: [Point]) -> F64 {

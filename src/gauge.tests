@@ -42,3 +42,48 @@ test "a gap is what a plain search finds" (first: Shape, degrees: Degrees, secon
   plain = min(plain_distance(inner, outer), plain_distance(outer, inner))
   expect gap(inner, outer).is_near(plain, 1e-9)
 }
+
+test "the breadth of a circle, a strip, an oval and a bent strip" {
+  circle = shapes.circle(3.0)
+  expect breadth(circle).is_near(3.0, 1e-9)
+  expect breadth(rectangle(9.0, 2.0)).is_near(2.0, 1e-9)
+  expect breadth(circle.map(p => point(2.0 * p.x, p.y))).is_near(3.0, 1e-9)
+
+  elbow = [(0.0, 0.0), (9.0, 0.0), (9.0, 1.0), (1.0, 1.0), (1.0, 9.0), (0.0, 9.0)]
+  expect breadth(elbow.map(((x, y)) => point(x, y))).is_near(1.0, 1e-9)
+}
+
+test "the least width is what turning the shape finds" (
+  first: Shape,
+  degrees: Degrees,
+  second: Shape,
+) {
+  var cane = section.wrapped(section.rod(0, 10.0, 0), 1, 0.5, 1)
+  cane.press(first)
+  cane.turn(F64(degrees).to_radians())
+  cane.press(second)
+  outline = cane.inside[0].outline
+  var plain = F64.infinity()
+  for tenths in 0..1800 {
+    heading = geometry.direction((F64(tenths) / 10.0).to_radians())
+    plain = min(plain, bounds(outline.map(p => geometry.rotated(p, heading))).width())
+  }
+
+  // The best of those turns is within a twentieth of a degree.
+  slack = 2.0 * geometry.reach(outline) * 0.05.to_radians()
+  expect plain - slack <= least_width(convex_hull(outline)) <= plain + 1e-9
+}
+
+test "corners along a straight edge don't change a width" (degrees: Degrees) {
+  heading = geometry.direction(F64(degrees).to_radians())
+  box = rectangle(9.0, 2.0).map(p => geometry.rotated(p, heading))
+  outline =
+    List.filled_by(40, at => box[at / 10].mix(next_corner(box, at / 10), F64(at % 10) / 10.0))
+  expect least_width(convex_hull(outline)).is_near(2.0, 1e-9)
+}
+
+test "a flat triangle is as wide as it's high" (degrees: Degrees) {
+  heading = geometry.direction(F64(degrees).to_radians())
+  flat = [point(0.0, 0.0), point(9.0, 0.0), point(3.0, 1.0)].map(p => geometry.rotated(p, heading))
+  expect least_width(convex_hull(flat)).is_near(1.0, 1e-9)
+}

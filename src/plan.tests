@@ -101,6 +101,11 @@ test "a wrap is too thin if its sides are, however thick its ends" {
     == [(3, 4, 68)]
 }
 
+test "a rod is too thin if all of it is narrower than the finest detail" {
+  expect blamed("a = rod red 10mm\npress a into leaf\nstretch a to 0.18mm\nkeep 1mm of a")
+    == [(0, 2, 87)]
+}
+
 test "the thinnest copy of a detail is the one that counts" {
   expect blamed("""
     a = rod red 10mm

@@ -1,6 +1,6 @@
 // The cross section of a cane, and what wrapping, pressing and stretching do to it.
 import ./gauge
-import ./geometry { Point, Polygon, area, bounds, centroid, direction, perimeter, point, rotated }
+import ./geometry { Point, Polygon, area, bounds, centroid, direction, point, rotated }
 import ./shapes { Shape, circle }
 import ./warp { Warp }
 
@@ -130,13 +130,8 @@ fn Section.gauge(self, edit thinnest: Map<Size, F64>) {
 }
 
 fn Section.thickness(self, form: Form) -> F64 {
-  if form is :sheet { return gauge.gap(@inside[0].outline, @outline) }
-  (amount, edge) = (@area(), perimeter(@outline))
-
-  // After enough stretching, a detail is too small for floats to tell its corners apart.
-  if amount <= 0.0 { return 0.0 }
-
-  // This is the short side of the rectangle with the same area and perimeter. Where the shape is
-  // too compact for there to be one, it's the diameter of a circle or the side of a square.
-  4.0 * amount / (edge + max(edge * edge - 16.0 * amount, 0.0).sqrt())
+  match form {
+    :solid => gauge.breadth(@outline)
+    :sheet => gauge.gap(@inside[0].outline, @outline)
+  }
 }
