@@ -60,6 +60,8 @@ fn readings_of(cane: Section) -> List<Reading> {
     .map((detail, thickness) => Reading { detail, microns: microns(thickness) })
 }
 
+// Half a micron rounds down. Left to the rounding of floats, it could go up at the step that thins
+// a detail, and down at a later one that only turns it.
 fn microns(millimeters: F64) -> Size {
-  (millimeters * 1000.0).round().to_int() else panic("widths are limited")
+  (millimeters * 1000.0 - 1e-6).round().to_int() else panic("widths are limited")
 }

@@ -1,3 +1,4 @@
+import ./gauge
 import ./samples { Sample, palette }
 import ./words { Width }
 
@@ -106,6 +107,12 @@ test "a rod is too thin if all of it is narrower than the finest detail" {
     == [(0, 2, 87)]
 }
 
+test "a thickness that's halfway between two readings isn't blamed on a later turn" {
+  // The rod ends up 0.0095 mm across.
+  start = "finest 0.01mm\na = rod red 53mm\nwrap a in white 503.5mm\nstretch a to 0.19mm"
+  expect blamed("{start}\nkeep 1mm of a turned {each(0, 7, 45)}") == [(0, 2, 9)]
+}
+
 test "the thinnest copy of a detail is the one that counts" {
   expect blamed("""
     a = rod red 10mm
@@ -172,4 +179,43 @@ test "a maker who follows the lengths never runs short" (sample: Sample) {
   }
 
   expect plan.lengths.last() == sample.order
+}
+
+// Returns the step and the thickness of every copy of a detail in the cane.
+fn copies(cane: Section, stages: [Stage]) -> List<(Size, F64)> {
+  var found = cane.inside.flat_map(part => copies(part, stages))
+  if cane.detail?.step is some(step) {
+    found.push(match stages[step].step.action {
+      :wrap(_, _) => (step, gauge.gap(cane.inside[0].outline, cane.outline))
+      else => (step, gauge.breadth(cane.outline))
+    })
+  }
+
+  found
+}
+
+test "every rod, blend and wrap stays a detail in all that's made from it" (sample: Sample) {
+  stages = make(sample.recipe()).stages
+  details = stages.map(stage => copies(stage.section, stages).map(((step, _)) => step).sorted())
+  for at, stage in stages {
+    var expected = stage.sources.flat_map(source => details[source])
+    if stage.step.action is :rod(_, _) | :blend(_, _, _) | :wrap(_, _) { expected.push(at) }
+    expect details[at] == expected.sorted()
+  }
+}
+
+test "the warnings are what a look at every copy of every detail finds" (sample: Sample) {
+  plan = make(sample.recipe())
+
+  // Anything thicker than this rounds to `finest` or more.
+  limit = F64(sample.finest_hundredths) / 100.0 - 0.0005 + 1e-9
+  var culprits = Map<Size, Size>()
+  for at, stage in plan.stages {
+    for (detail, thickness) in copies(stage.section, plan.stages) {
+      if thickness < limit and not culprits.has(detail) { culprits[detail] = at }
+    }
+  }
+
+  expect plan.warnings.map(w => (w.reading.detail, w.step)).sorted()
+    == culprits.map((detail, step) => (detail, step)).sorted()
 }
