@@ -1,3 +1,7 @@
+import codec
+import ./geometry { Polygon, area, perimeter, point }
+import ./samples { Sample }
+
 const flag = """
   color red #ff0000
   color blue #0000ff
@@ -8,7 +12,8 @@ const flag = """
   keep 10mm of flag
   """
 
-data Drawn { fill: Text, area: F64, top: Int }
+// The outline is in subpixels, with y pointing up.
+data Drawn { fill: Text, outline: Polygon }
 
 // Reads back the clay in a picture, in the order that it's painted.
 fn read_back(svg: Str) -> List<Drawn> {
@@ -17,15 +22,13 @@ fn read_back(svg: Str) -> List<Drawn> {
     if not line.starts_with("<path d='m") { continue }
     parts = line.split('\'').list()
     numbers = parts[1].trim_chars(ascii_set("mz")).words().map(n => n.to_int() else panic("{n}"))
-    var x = 0, y = 0, twice_area = 0, top = numbers[1]
-    for at in 2..numbers.size by 2 {
-      twice_area += y * numbers[at] - x * numbers[at + 1]
-      x += numbers[at]
-      y += numbers[at + 1]
-      top = min(top, numbers[1] + y)
+    var corner = point(0.0, 0.0), outline = Polygon()
+    for move in numbers.chunks(2) {
+      corner += point(F64(move[0]), -F64(move[1]))
+      outline.push(corner)
     }
 
-    drawn.push(Drawn { fill: parts[3], area: F64(twice_area) / 2.0, top })
+    drawn.push(Drawn { fill: parts[3], outline })
   }
 
   drawn
@@ -35,9 +38,59 @@ test "the slice is drawn the right way up, with each color's share of the clay" 
   planned = plan.make(flag)
   [whole, red, blue] = read_back(slice(planned)) else panic("there are three paths")
   expect (red.fill, blue.fill) == ("#ff0000", "#0000ff")
-  expect red.top == -5000 and blue.top == 3000
-  expect (red.area / whole.area).is_near(0.8, 0.001)
-  expect (blue.area / whole.area).is_near(0.2, 0.001)
+  expect bounds(red.outline).high.y == 5000.0 and bounds(blue.outline).high.y == -3000.0
+  expect (area(red.outline) / area(whole.outline)).is_near(0.8, 0.001)
+  expect (area(blue.outline) / area(whole.outline)).is_near(0.2, 0.001)
+}
+
+// Returns how much of a fill is the samples' red, white and blue.
+fn Drawn.shares(self) -> [F64; 3] {
+  rgb = codec.from_hex(@fill[1..]) else panic("a fill is in hex")
+  (red, green, blue) = (F64(rgb[0]) / 255.0, F64(rgb[1]) / 255.0, F64(rgb[2]) / 255.0)
+  [red - green, green, blue - green]
+}
+
+// Returns a cane's regions, each before those inside it.
+fn regions(cane: Section) -> List<Section> {
+  [Section { outline: cane.outline, paint: cane.paint }]
+    + cane.inside.flat_map(part => regions(part))
+}
+
+fn expect_shows(svg: Str, cane: Section) {
+  box = bounds(cane.outline)
+  (wide, high) = ("{box.width().round_to(2)} mm", "{box.height().round_to(2)} mm")
+  expect svg.contains(if wide == high { ">{wide}<" } else { ">{wide} × {high}<" })
+
+  (center, scale) = ((box.low + box.high).scale(0.5), 10_000.0 / box.longer_side())
+  (drawn, expected) = (read_back(svg), regions(cane))
+  expect drawn.size == expected.size
+  for at, region in expected {
+    expect traces(drawn[at].outline, region.outline.map(p => (p - center).scale(scale)))
+    var shares = [0.0; 3]
+    shares[region.paint.first] += 1.0 - region.paint.mix
+    shares[region.paint.second] += region.paint.mix
+    for color, share in drawn[at].shares() { expect share.is_near(shares[color], 1.0 / 255.0) }
+  }
+}
+
+// Whether the drawn corners are the exact ones, in order and to the nearest subpixel. Corners that
+// fall on the same subpixel are drawn once.
+fn traces(drawn: [Point], exact: [Point]) -> Bool {
+  var at = 0
+  for corner in exact {
+    if drawn.get(at + 1) is some(next) and rounds_to(corner, next) { at += 1 }
+    if not rounds_to(corner, drawn[at]) { return false }
+  }
+
+  at == drawn.size - 1
+}
+
+fn rounds_to(exact: Point, drawn: Point) -> Bool { (exact - drawn).max_abs_component() < 0.500001 }
+
+test "each picture shows its own stage's cane, and gives its size" (sample: Sample) {
+  planned = plan.make(sample.recipe())
+  for at, shown in planned.stages { expect_shows(stage(planned, at), shown.section) }
+  expect_shows(slice(planned), planned.stages[planned.stages.size - 1].section)
 }
 
 test "a blend is painted from its edge to its middle" {
@@ -58,6 +111,37 @@ test "the overview has every step" {
   planned = plan.make(flag)
   svg = overview(planned)
   for at, shown in planned.stages { expect svg.contains(">{at + 1}. {shown.step.text}<") }
+}
+
+// Returns what a picture has on its background.
+fn content(svg: Str) -> Text { svg.lines()[2..].join("\n").trim_suffix("</svg>") }
+
+test "the overview is the stages' own pictures, four to a row" {
+  planned = plan.make(flag)
+  var cards = ""
+  for at, place in ["0 0", "600 0", "1200 0", "1800 0", "0 700"] {
+    cards.add("<g transform='scale(0.5) translate({place})'>{content(stage(planned, at))}</g>")
+  }
+
+  expect content(overview(planned)) == cards
+  expect overview(planned).contains(`viewBox="0 0 1200 700"`)
+}
+
+test "a drawing is upright and inside its card, and a cut's pieces lie apart" {
+  planned = plan.make("color a #000000\nc = rod a 8mm\ncut c into 3\nkeep 1mm of c")
+  for svg in [stage(planned, 0), stage(planned, 1), slice(planned)] {
+    expect svg.contains(`viewBox="0 0 600 700"`)
+    expect content(svg).starts_with(`<g transform="translate(300 280) scale(0.05)">`)
+  }
+
+  expect stage(planned, 1).contains(`<defs><g id="piece-2">`)
+  expect stage(planned, 1).contains("""
+    <g transform="scale({1.0 / 2.1})">
+    <use href='#piece-2' x='-5500' y='-5500'/>
+    <use href='#piece-2' x='5500' y='-5500'/>
+    <use href='#piece-2' x='-5500' y='5500'/>
+    </g>
+    """)
 }
 
 test "a stretch is drawn to scale, and a cut as its pieces" {
