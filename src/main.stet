@@ -38,10 +38,10 @@ fn save_pictures(planned: Plan, options: Options) {
   save(options, "overview.svg", pictures.overview(planned))
 
   // A longer recipe may have left pictures of stages that no longer exist.
-  var stale = planned.stages.size
-  while io.exists("{folder}/{pictures.stage_name(stale)}") {
-    io.remove(picture_path(options, pictures.stage_name(stale)))
-    stale += 1
+  for name in io.list_names(folder) {
+    if pictures.stage_named(name) is some(at) and at >= planned.stages.size {
+      io.remove(picture_path(options, name))
+    }
   }
 }
 

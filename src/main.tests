@@ -61,6 +61,17 @@ test "a shorter recipe's run removes the extra stages, and nothing else" with sc
   })
 }
 
+test "an old stage is removed even if the one before it is missing" with scenarios {
+  with_tool(() => {
+    expect run_command("in out").exit_code == 0
+    write_file("out/stage-07.svg", "another cane")
+    write_file("out/stage-07-mine.svg", "mine")
+    expect run_command("in out").exit_code == 0
+    expect read_file("out/stage-07.svg") is none
+    expect read_file("out/stage-07-mine.svg") == "mine"
+  })
+}
+
 test "the recipe is never replaced or removed" with scenarios {
   path = each("out/slice.svg", "out/stage-05.svg")
   with_tool(() => {

@@ -18,6 +18,13 @@ const subpixels = 20
 
 pub fn stage_name(at: Size) -> Text { "stage-{(at + 1).zero_pad(2)}.svg" }
 
+// Returns none for any name that `stage_name` wouldn't give.
+pub fn stage_named(name: Str) -> Size? {
+  number = try name.trim_prefix("stage-").trim_suffix(".svg").parse_digits(10)
+  at = try Size.of(number - 1)
+  if stage_name(at) == name { at } else { none }
+}
+
 pub fn stage(plan: Plan, at: Size) -> Text {
   document(card_width, card_height, stage_card(plan, at))
 }

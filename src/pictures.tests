@@ -12,6 +12,16 @@ const flag = """
   keep 10mm of flag
   """
 
+test stage_named {
+  "stage-01.svg"     => 0
+  "stage-100.svg"    => 99
+  "stage-00.svg"     => none
+  "stage-7.svg"      => none
+  "stage-007.svg"    => none
+  "stage-07.svg.bak" => none
+  "07.svg"           => none
+}
+
 // The outline is in subpixels, with y pointing up.
 data Drawn { fill: Text, outline: Polygon }
 
