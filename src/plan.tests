@@ -158,6 +158,47 @@ test "the clay that reaches the cane is what its slice shows" (sample: Sample) {
   }
 }
 
+test "each color's start, scrap and leftovers match the volumes of cane" (sample: Sample) {
+  plan = make(sample.recipe())
+  rounding = F64(plan.stages.sum(stage => 2 + stage.takers.size))
+
+  // This goes by the pictures and the lengths, and uses none of the plan's links or additions.
+  for color, account in plan.accounts {
+    var on_bench = List<F64>(), start = 0.0, scrap = 0.0
+    for at, stage in plan.stages {
+      length = F64(plan.lengths[at])
+      var held = 0.0
+      for source in stage.sources {
+        piece = plan.stages[source].section.area_of(color) * length
+        on_bench[source] -= piece
+        held += piece
+      }
+
+      match stage.step.action {
+        :stretch(_) => {
+          ruined = held * 2.0 * F64(sample.ends) / length
+          scrap += ruined
+          held -= ruined
+        }
+        :rod(_, _) | :blend(_, _, _) | :wrap(_, _) | :ring(_, some(_)) => {
+          fresh = stage.section.area_of(color) * length - held
+          start += fresh
+          held += fresh
+        }
+        else => {}
+      }
+
+      on_bench.push(held)
+    }
+
+    leftovers = on_bench[..on_bench.size - 1].sum()
+    tolerance = rounding + start * 1e-5
+    expect F64(account.start).is_near(start, tolerance)
+    expect F64(account.scrap).is_near(scrap, tolerance)
+    expect F64(account.leftovers).is_near(leftovers, tolerance)
+  }
+}
+
 test "a maker who follows the lengths never runs short" (sample: Sample) {
   plan = make(sample.recipe())
 

@@ -1,3 +1,5 @@
+import ./samples { Sample }
+
 test "a worksheet with every kind of instruction" {
   text = """
     color white #ffffff
@@ -50,4 +52,61 @@ test "a worksheet with every kind of instruction" {
       Step 6 (line 10) makes the red wrap of step 2 too thin: 0.25 mm.
 
     """
+}
+
+fn number(word: Str) -> Int {
+  word.replace(",", "").to_int() else panic("{word} is a number")
+}
+
+// Returns what the maker is told to do at each step.
+fn printed_instructions(sheet: Str) -> List<Text> {
+  sheet.lines().filter(line => line.starts_with("      ")).map(line => Text(line.trim()))
+}
+
+// Adds up each number that comes just before the color's name.
+fn units_called_for(sheet: Str, color: Str) -> Int {
+  text = printed_instructions(sheet).join(" ")
+  words = text.words().list()
+  var total = 0
+  for at, word in words {
+    if word.trim_chars(ascii_set(",.")) == color { total += number(words[at - 1]) }
+  }
+
+  total
+}
+
+test "the printed amounts add up, and are what the steps call for" (sample: Sample) {
+  planned = plan.make(sample.recipe())
+  sheet = worksheet(planned)
+  for color, name in ["red", "white", "blue"] {
+    row = sheet.lines().first_where(line => line.starts_with("  {name} ")) else "{name} 0 0 0 0"
+    [start, cane, scrap, leftovers] =
+      row.words().list()[1..5].map(word => number(word)) else panic("there are four")
+    expect Account { start, cane, scrap, leftovers } == planned.accounts[color]
+    expect start == cane + scrap + leftovers
+    expect start == units_called_for(sheet, name)
+  }
+}
+
+test "the printed lengths are the plan's, and a cut lists every piece" (sample: Sample) {
+  planned = plan.make(sample.recipe())
+  told = printed_instructions(worksheet(planned))
+  expect told.size == planned.stages.size
+  for at, stage in planned.stages {
+    length = planned.lengths[at]
+    match stage.step.action {
+      :stretch(_) => expect told[at].starts_with("Stretch {length} mm ")
+      :cut(_) => expect told[at].starts_with("Cut {length} mm ")
+      else => expect told[at].ends_with(" {length} mm long.")
+    }
+
+    for source in stage.sources {
+      count = stage.sources.count(other => other == source)
+      match planned.stages[source].step.action {
+        :stretch(_) => expect told[source].ends_with("the middle {length} mm.")
+        :cut(_) => expect told[source].contains(" {count} of {length} mm for step {at + 1}")
+        else => {}
+      }
+    }
+  }
 }
