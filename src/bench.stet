@@ -1,7 +1,13 @@
 // Follows a recipe forward, to find the cross section after each step and where each piece goes.
 // Nothing here has a length yet.
+part proofs/bench
+
 import ./bundles
 import ./recipe { Action, Portion, Recipe, Step }
+import ./routing {
+  are_named, is_latest, one_by_one, pieces_made, pieces_named, repetition, takes_what_is_named,
+  uses_each_piece_once,
+}
 import ./section { ColorId, Section }
 import ./words { Mistake, widest }
 
@@ -28,8 +34,20 @@ type Bench { stages: List<Stage> = [], by_name: Map<Text, Size> = Map(), corners
 
 // Returns a stage for each step. Every stage but the last has a taker.
 pub fn follow(recipe: Recipe, corner_limit: Int = most_corners) -> List<Stage> {
+  claim if succeeds { result.map(stage => stage.step) == recipe.steps }
+  claim if succeeds { uses_each_piece_once(result) }
+  claim if succeeds { takes_what_is_named(result) }
+
   var bench = Bench { corners_left: corner_limit }
-  for step in recipe.steps { bench.perform(step) }
+  for at, step in recipe.steps {
+    invariant bench.stages.size == at
+    invariant every done, stage in bench.stages { stage.step == recipe.steps[done] }
+    invariant uses_each_piece_once(bench.stages) and takes_what_is_named(bench.stages)
+    invariant bench.has_latest_names()
+
+    bench.perform(step)
+  }
+
   for stage in bench.stages[..bench.stages.size - 1] {
     if stage.takers.is_empty() {
       fail mistake(stage.step, "{stage.step.name} never goes into the cane that's kept")
@@ -42,7 +60,21 @@ pub fn follow(recipe: Recipe, corner_limit: Int = most_corners) -> List<Stage> {
 fn mistake(step: Step, message: Str) -> Mistake { Mistake { line: step.line, message } }
 
 fn Bench.perform(edit self, step: Step) {
-  (pieces, sources) = @gather(step)
+  proved require uses_each_piece_once(@stages), takes_what_is_named(@stages), @has_latest_names()
+  claim if succeeds {
+    @stages.size == old @stages.size + 1 and @stages[@stages.size - 1].step == step
+  }
+
+  claim if succeeds {
+    every at, stage in old @stages { is_same_cane(stage, @stages[at]) }
+  }
+
+  claim if succeeds { uses_each_piece_once(@stages) }
+  claim if succeeds { takes_what_is_named(@stages) }
+  claim if succeeds { @has_latest_names() }
+
+  (sources, portions) = @gather(step)
+  pieces = @lay_out(step, sources, portions)
   if step.action is not :keep(_) and @by_name.get(step.name) is some(at) and @stages[at].spare > 0 {
     left = @stages[at].spare.with_noun("piece", "pieces")
     fail mistake(step, "{step.name} still has {left}, so start this line with a new name and `=`")
@@ -65,6 +97,8 @@ fn Bench.perform(edit self, step: Step) {
   spare = if step.action is :cut(count) { count } else { 1 }
   additions = additions_of(step.action, made)
   @stages.push(Stage { step, section: made, additions, spare, sources, width_before })
+  proof new_stage_uses_each_once(old @stages, @stages)
+  proof new_stage_takes_what_is_named(old @stages, @stages)
 }
 
 fn picometers(millimeters: F64) -> Size {
@@ -75,30 +109,106 @@ fn too_intricate(step: Step) -> Mistake {
   mistake(step, "by now the pattern has too many parts to draw")
 }
 
-// Takes a step's pieces off the bench, and returns them with the stages that they came from. The
-// middle of a ring comes last.
-fn Bench.gather(edit self, step: Step) -> (List<Section>, List<Size>) {
-  var claimed = List<(Size, Portion)>()
-  for portion in step.takes { claimed.push((@reserve(step, portion, step.times), portion)) }
-  var order = List.filled(step.times, claimed).flat_map(round => round)
-  if step.action is :ring(some(core), _) { order.push((@reserve(step, core, 1), core)) }
-
-  var pieces = List<Section>(), sources = List<Size>(), corners = 0
-  for (source, portion) in order {
-    corners += @stages[source].section.corner_count() * portion.count
-    if corners > @corners_left { fail too_intricate(step) }
-    var piece = copy @stages[source].section
-    if portion.is_flipped { piece.flip() }
-    if portion.degrees != 0 { piece.turn(-F64(portion.degrees).to_radians()) }
-    pieces.grow_by(portion.count, piece)
-    sources.grow_by(portion.count, source)
+// Takes a step's pieces off the bench. For each piece, it returns the stage that it came from and
+// the portion that it's in. The middle of a ring comes last.
+fn Bench.gather(edit self, step: Step) -> (List<Size>, List<Portion>) {
+  proved require @has_latest_names()
+  claim if succeeds { result.1 == pieces_named(step) }
+  claim if succeeds { are_named(old @stages, @stages.size, result.0, result.1) }
+  claim @stages.size == old @stages.size
+  claim if succeeds {
+    every source in result.0 { source < @stages.size }
   }
 
-  (pieces, sources)
+  claim if succeeds {
+    every at, stage in old @stages {
+      has_handed_over(stage, @stages[at], result.0.count(source => source == at), @stages.size)
+    }
+  }
+
+  var sources = List<Size>(), portions = List<Portion>()
+  for done, portion in step.takes {
+    invariant portions == one_by_one(step.takes[..done])
+    invariant are_named(old @stages, @stages.size, sources, portions)
+    invariant @stages.size == old @stages.size
+    invariant every source in sources { source < @stages.size }
+    invariant every at, stage in old @stages {
+      has_handed_over(
+        stage,
+        @stages[at],
+        sources.count(source => source == at) * step.times,
+        @stages.size,
+      )
+    }
+
+    sources.grow_by(portion.count, @reserve(step, portion, step.times))
+    portions.grow_by(portion.count, portion)
+    proof repetition_of_one(portion, portion.count)
+  }
+
+  prove every at in 0..@stages.size {
+    repetition(sources, step.times).count(source => source == at)
+      == sources.count(source => source == at) * step.times
+  } by {
+    count_in_repetition(sources, step.times, at)
+  }
+
+  proof named_in_repetition(old @stages, sources, portions, step.times)
+  (sources, portions) = (repeated(sources, step.times), repeated(portions, step.times))
+  if step.action is :ring(some(core), _) {
+    sources.push(@reserve(step, Portion { ..core, count: 1 }, 1))
+    portions.push(core)
+  }
+
+  (sources, portions)
+}
+
+fn repeated<T: Copy>(items: [T], times: Size) -> List<T> {
+  claim identical(result, repetition(items, times))
+
+  var all = List<T>()
+  for done in 0..times {
+    invariant identical(all, repetition(items, done))
+
+    all.extend(items)
+  }
+
+  all
+}
+
+// Returns the cross section of each piece, flipped and turned as its portion says.
+fn Bench.lay_out(self, step: Step, sources: [Size], portions: [Portion]) -> List<Section> {
+  var pieces = List<Section>(), corners = 0
+  for at, portion in portions {
+    corners += @stages[sources[at]].section.corner_count()
+    if corners > @corners_left { fail too_intricate(step) }
+    var piece = copy @stages[sources[at]].section
+    if portion.is_flipped { piece.flip() }
+    if portion.degrees != 0 { piece.turn(-F64(portion.degrees).to_radians()) }
+    pieces.push(piece)
+  }
+
+  pieces
 }
 
 // Hands pieces to the stage that's about to be made, and returns the stage that they're from.
 fn Bench.reserve(edit self, step: Step, portion: Portion, times: Size) -> Size {
+  claim @stages.size == old @stages.size
+  claim if succeeds {
+    result < @stages.size and @by_name.get(portion.cane) == result
+  }
+
+  claim if succeeds {
+    every at, stage in old @stages {
+      has_handed_over(
+        stage,
+        @stages[at],
+        if at == result { portion.count * times } else { 0 },
+        @stages.size,
+      )
+    }
+  }
+
   source = @by_name.get(portion.cane) else fail mistake(step, "no cane is called {portion.cane}")
   taker = @stages.size
   count = portion.count * times
