@@ -19,21 +19,31 @@ pub spec fn in_picometers(width: Width) -> Int { width.units * picometers_per_hu
 
 pub spec fn squared(size: Int) -> Int { size * size }
 
+// The gain never promises more cane than there's clay for, and is less than a millionth too low.
+pub spec fn is_rounded_down(gain: Gain, old_area: Int, new_area: Int) -> Bool {
+  gain.to * new_area <= gain.from * old_area < (gain.to + 1) * new_area and gain.from >= 1_000_000
+}
+
 // Clay keeps its volume, so a cane gains in length what it loses in area. `before` is the cane's
 // width in picometers.
 pub fn Gain.of_stretch(before: Size, after: Width) -> Gain {
   require before >= after.units * picometers_per_hundredth
-
-  // It never promises more cane than there's clay for, and is less than a millionth too low.
-  claim result.to * squared(in_picometers(after)) <= result.from * squared(before)
-  claim (result.to + 1) * squared(in_picometers(after)) > result.from * squared(before)
-  claim result.from >= 1_000_000
+  claim is_rounded_down(result, squared(before), squared(in_picometers(after)))
 
   // `from` is a multiple of the new area, so the gain between two of a recipe's sizes is exact.
   new_area = after.units * after.units
   scale = 1_000_000.ceil_div(new_area)
   to = i128(before) * before * scale / (picometers_per_hundredth * picometers_per_hundredth)
+  proof scaling_keeps_the_floor(to, squared(before), new_area, scale)
   Gain { from: new_area * scale, to: Int(to) }
+}
+
+proof fn scaling_keeps_the_floor(to: Int, old_area: Int, new_area: Int, scale: Int) {
+  spec unit = picometers_per_hundredth * picometers_per_hundredth
+
+  require new_area >= 1, to * unit <= old_area * scale < (to + 1) * unit
+
+  claim to * (new_area * unit) <= new_area * scale * old_area < (to + 1) * (new_area * unit)
 }
 
 // What a step does to a cane's length, and where the result goes.

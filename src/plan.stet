@@ -1,9 +1,14 @@
 // Works out everything about a recipe: its pictures, lengths, amounts and warnings.
+part proofs/plan
+
 import ./bench { Stage }
 import ./blame { Reading, Warning }
 import ./ledger { Account }
-import ./lengths { Gain, Length, Link, no_gain }
+import ./lengths {
+  Gain, Length, Link, in_picometers, is_rounded_down, just_covers, length_at, no_gain, squared,
+}
 import ./recipe { Recipe }
+import ./routing { takes_what_is_named, uses_each_piece_once }
 import ./section { ColorId, Section }
 import ./words { Mistake }
 
@@ -16,7 +21,45 @@ pub data Plan {
   warnings: List<Warning>,
 }
 
+// All the pieces that are cut from a stage, end to end, in millimeters.
+spec fn cut_from(stage: Stage, needed: [Length]) -> Int {
+  stage.takers.sum(taker => length_at(needed, taker))
+    + stage.spare * length_at(needed, stage.takers.first() else -1)
+}
+
+// What's between a stretch's ruined ends has the volume of the cane that's wanted from it. With a
+// millimeter less, it would be short, or have under a millionth to spare. Other steps lose nothing.
+spec fn is_just_enough(stage: Stage, ends: Int, length: Int, wanted: Int) -> Bool {
+  :stretch(width) = stage.step.action else return length == wanted
+  (middle, old_area) = (length - 2 * ends, squared(stage.width_before))
+  volume = wanted * squared(in_picometers(width))
+  volume <= middle * old_area and (middle - 1) * old_area * 1_000_000 < volume * 1_000_001
+}
+
 pub fn make(text: Str) -> Plan {
+  // The plan is for this recipe, and has a stage for each of its steps.
+  claim if succeeds { result.recipe == recipe.parse(text) }
+  claim if succeeds {
+    result.stages.map(stage => stage.step) == result.recipe.steps
+  }
+
+  claim if succeeds {
+    uses_each_piece_once(result.stages) and takes_what_is_named(result.stages)
+  }
+
+  // The maker gets the length that the recipe keeps, and never runs short on the way.
+  claim if succeeds {
+    result.lengths.size == result.stages.size
+      and result.recipe.steps.last()?.action is some(:keep(order))
+      and result.lengths[result.lengths.size - 1] == order
+  }
+
+  claim if succeeds {
+    every at, stage in result.stages[..result.stages.size - 1] {
+      is_just_enough(stage, result.recipe.ends, result.lengths[at], cut_from(stage, result.lengths))
+    }
+  }
+
   parsed = recipe.parse(text)
   stages = bench.follow(parsed)
   :keep(order) = stages[stages.size - 1].step.action else panic("a recipe ends with `keep`")
@@ -25,6 +68,12 @@ pub fn make(text: Str) -> Plan {
   needed = lengths.work_backward(links, order) catch e {
     message = "this step would need more than a kilometer of cane"
     fail Mistake { line: stages[e.step].step.line, message }
+  }
+
+  prove every at, stage in making {
+    is_just_enough(stage, parsed.ends, needed[at], cut_from(stage, needed))
+  } by {
+    covering_is_enough(links[at], stage, parsed.ends, needed[at], cut_from(stage, needed))
   }
 
   accounts = List.filled_by(parsed.colors.size, color => {
@@ -40,6 +89,8 @@ pub fn make(text: Str) -> Plan {
 pub fn Plan.slice(self) -> read Section { @stages[@stages.size - 1].section }
 
 fn link_for(stage: Stage, ends: Size) -> Link {
+  claim describes(result, stage, ends)
+
   unchanged = Link { ruined_end: 0, gain: no_gain, takers: stage.takers, spare: stage.spare }
   :stretch(width) = stage.step.action else return unchanged
   Link { ..unchanged, ruined_end: ends, gain: Gain.of_stretch(stage.width_before, width) }
