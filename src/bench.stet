@@ -5,8 +5,8 @@ part proofs/bench
 import ./bundles
 import ./recipe { Action, Portion, Recipe, Step }
 import ./routing {
-  are_named, is_latest, one_by_one, pieces_made, pieces_named, repetition, takes_what_is_named,
-  uses_each_piece_once,
+  adds_what_is_named, are_named, colors_named, is_latest, one_by_one, pieces_made, pieces_named,
+  repetition, takes_what_is_named, uses_each_piece_once,
 }
 import ./section { ColorId, Section }
 import ./words { Mistake, widest }
@@ -37,6 +37,7 @@ pub fn follow(recipe: Recipe, corner_limit: Int = most_corners) -> List<Stage> {
   claim if succeeds { result.map(stage => stage.step) == recipe.steps }
   claim if succeeds { uses_each_piece_once(result) }
   claim if succeeds { takes_what_is_named(result) }
+  claim if succeeds { result.all(stage => adds_what_is_named(stage)) }
 
   var bench = Bench { corners_left: corner_limit }
   for at, step in recipe.steps {
@@ -44,6 +45,7 @@ pub fn follow(recipe: Recipe, corner_limit: Int = most_corners) -> List<Stage> {
     invariant every done, stage in bench.stages { stage.step == recipe.steps[done] }
     invariant uses_each_piece_once(bench.stages) and takes_what_is_named(bench.stages)
     invariant bench.has_latest_names()
+    invariant every stage in bench.stages { adds_what_is_named(stage) }
 
     bench.perform(step)
   }
@@ -72,6 +74,7 @@ fn Bench.perform(edit self, step: Step) {
   claim if succeeds { uses_each_piece_once(@stages) }
   claim if succeeds { takes_what_is_named(@stages) }
   claim if succeeds { @has_latest_names() }
+  claim if succeeds { adds_what_is_named(@stages[@stages.size - 1]) }
 
   (sources, portions) = @gather(step)
   pieces = @lay_out(step, sources, portions)
@@ -267,6 +270,8 @@ fn make(step: Step, number: Size, take pieces: List<Section>) -> Section {
 }
 
 fn additions_of(action: Action, made: Section) -> List<Addition> {
+  claim result.map(addition => addition.color) == colors_named(action)
+
   match action {
     :rod(color, _) | :wrap(color, _) | :ring(_, some(color)) => {
       [Addition { color, area: made.bare_area() }]

@@ -9,33 +9,58 @@ pub spec fn is_too_thin(detail: Int, readings: [Reading], finest: Int) -> Bool {
   any reading in readings { reading.detail == detail and reading.microns < finest }
 }
 
-// `readings` has the details in the result of each step.
-pub fn vanishing(readings: [List<Reading>], finest: Size) -> List<Warning> {
-  // No detail vanishes without a warning.
-  claim every found in readings {
+// No detail vanishes without a warning.
+spec fn misses_none(warnings: [Warning], readings: [List<Reading>], finest: Int) -> Bool {
+  every found in readings {
     every reading in found {
-      if reading.microns < finest { result.any(w => w.reading.detail == reading.detail) }
+      if reading.microns < finest { warnings.any(w => w.reading.detail == reading.detail) }
     }
   }
+}
 
-  // The step that's blamed did leave the detail too thin, and no earlier one did.
-  claim every warning in result {
-    warning.step < readings.size
-      and readings[warning.step].has(warning.reading)
-      and warning.reading.microns < finest
-      and every earlier in 0..warning.step {
-        not is_too_thin(warning.reading.detail, readings[earlier], finest)
-      }
-  }
+// The step that's blamed did leave the detail too thin, and no earlier one did.
+spec fn is_fair(warning: Warning, readings: [List<Reading>], finest: Int) -> Bool {
+  warning.step < readings.size
+    and readings[warning.step].has(warning.reading)
+    and warning.reading.microns < finest
+    and every earlier in 0..warning.step {
+      not is_too_thin(warning.reading.detail, readings[earlier], finest)
+    }
+}
 
-  // No detail is reported twice.
-  claim every a in 0..result.size, b in 0..a {
-    result[a].reading.detail != result[b].reading.detail
+// No detail is reported twice.
+spec fn repeats_none(warnings: [Warning]) -> Bool {
+  every a in 0..warnings.size, b in 0..a {
+    warnings[a].reading.detail != warnings[b].reading.detail
   }
+}
+
+pub spec fn blames_the_first_step(
+  warnings: [Warning],
+  readings: [List<Reading>],
+  finest: Int,
+) -> Bool {
+  misses_none(warnings, readings, finest)
+    and repeats_none(warnings)
+    and every warning in warnings { is_fair(warning, readings, finest) }
+}
+
+// `readings` has the details in the result of each step.
+pub fn vanishing(readings: [List<Reading>], finest: Size) -> List<Warning> {
+  claim blames_the_first_step(result, readings, finest)
 
   var warnings = List<Warning>()
   for step, found in readings {
-    for reading in found {
+    invariant misses_none(warnings, readings[..step], finest) and repeats_none(warnings)
+    invariant every warning in warnings { is_fair(warning, readings, finest) }
+
+    for at, reading in found {
+      invariant misses_none(warnings, readings[..step], finest) and repeats_none(warnings)
+      invariant every warning in warnings { is_fair(warning, readings, finest) }
+      invariant every seen in found[..at] {
+        if seen.microns < finest { warnings.any(w => w.reading.detail == seen.detail) }
+      }
+
       if reading.microns < finest and not warnings.any(w => w.reading.detail == reading.detail) {
         warnings.push(Warning { step, reading })
       }

@@ -2,21 +2,24 @@
 part proofs/plan
 
 import ./bench { Stage }
-import ./blame { Reading, Warning }
+import ./blame { Reading, Warning, blames_the_first_step }
 import ./ledger { Account }
 import ./lengths {
   Gain, Length, Link, in_picometers, is_rounded_down, just_covers, length_at, no_gain, squared,
 }
 import ./recipe { Recipe }
-import ./routing { takes_what_is_named, uses_each_piece_once }
+import ./routing { adds_what_is_named, takes_what_is_named, uses_each_piece_once }
 import ./section { ColorId, Section }
 import ./words { Mistake }
+
+const microns_per_hundredth = 10
 
 pub data Plan {
   recipe: Recipe,
   stages: List<Stage>,
   links: List<Link>,        // One for each stage but the last.
   lengths: List<Length>,    // The length that each stage starts with.
+  added: List<List<Size>>,  // For each color, the units that each step but the last adds.
   accounts: List<Account>,  // One for each color.
   warnings: List<Warning>,
 }
@@ -60,6 +63,43 @@ pub fn make(text: Str) -> Plan {
     }
   }
 
+  // A step adds only the colors that it names, each by its area there and the step's own length.
+  claim if succeeds {
+    every stage in result.stages { adds_what_is_named(stage) }
+  }
+
+  claim if succeeds {
+    result.added.size == result.recipe.colors.size and every color, by_step in result.added {
+      by_step.size == result.stages.size - 1 and every at, units in by_step {
+        units == units_added(result.stages[at], color, result.lengths[at])
+      }
+    }
+  }
+
+  // Each color starts with what its steps add, and all of that is accounted for.
+  claim if succeeds {
+    result.accounts.size == result.added.size and every color, account in result.accounts {
+      account.start == result.added[color].sum()
+        and account.start == account.cane + account.scrap + account.leftovers
+        and account.cane >= 0
+        and account.scrap >= 0
+        and account.leftovers >= 0
+    }
+  }
+
+  claim if succeeds and result.recipe.ends == 0 {
+    every account in result.accounts { account.scrap == 0 }
+  }
+
+  // The warnings go by each stage's own cross section, and by the recipe's `finest`.
+  claim if succeeds {
+    blames_the_first_step(
+      result.warnings,
+      result.stages.map(stage => readings_of(stage.section)),
+      result.recipe.finest.units * 10,
+    )
+  }
+
   parsed = recipe.parse(text)
   stages = bench.follow(parsed)
   :keep(order) = stages[stages.size - 1].step.action else panic("a recipe ends with `keep`")
@@ -76,14 +116,11 @@ pub fn make(text: Str) -> Plan {
     covering_is_enough(links[at], stage, parsed.ends, needed[at], cut_from(stage, needed))
   }
 
-  accounts = List.filled_by(parsed.colors.size, color => {
-    added = List<Size>.filled_by(making.size, at => units_added(making[at], color, needed[at]))
-    ledger.account_for(links, needed, added)
-  })
-
+  added = List.filled_by(parsed.colors.size, color => units_by_step(making, color, needed))
+  accounts = added.map(by_step => ledger.account_for(links, needed, by_step))
   readings = stages.map(stage => readings_of(stage.section))
-  warnings = blame.vanishing(readings, microns(F64(parsed.finest)))
-  Plan { recipe: parsed, stages, links, lengths: needed, accounts, warnings }
+  warnings = blame.vanishing(readings, parsed.finest.units * microns_per_hundredth)
+  Plan { recipe: parsed, stages, links, lengths: needed, added, accounts, warnings }
 }
 
 pub fn Plan.slice(self) -> read Section { @stages[@stages.size - 1].section }
@@ -96,8 +133,16 @@ fn link_for(stage: Stage, ends: Size) -> Link {
   Link { ..unchanged, ruined_end: ends, gain: Gain.of_stretch(stage.width_before, width) }
 }
 
+fn units_by_step(stages: [Stage], color: ColorId, needed: [Length]) -> List<Size> {
+  require stages.size <= needed.size
+  claim result.size == stages.size
+  claim every at, units in result { units == units_added(stages[at], color, needed[at]) }
+
+  List<Size>.filled_by(stages.size, at => units_added(stages[at], color, needed[at]))
+}
+
 // Returns how much of a color a step takes from the packet, rounded up to whole units.
-pub fn units_added(stage: Stage, color: ColorId, length: Length) -> Size {
+fn units_added(stage: Stage, color: ColorId, length: Length) -> Size {
   var area = 0.0
   for addition in stage.additions {
     if addition.color == color { area += addition.area }

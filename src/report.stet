@@ -3,7 +3,7 @@ import math { pi }
 import unicode
 import ./blame { Warning }
 import ./ledger { Account }
-import ./plan { Plan, units_added }
+import ./plan { Plan }
 
 pub fn worksheet(plan: Plan) -> Text {
   var text = "{summary(plan)}\n\nClay, in units of 1 cubic mm (1,000 units are 1 ml)\n"
@@ -91,12 +91,8 @@ fn additions(plan: Plan, at: Size) -> Text {
   stage = plan.stages[at]
   var colors = stage.additions.map(added => added.color)
   colors.dedup()
-  parts = colors.map(color => {
-    units = units_added(stage, color, plan.lengths[at])
-    "{units.with_commas()} {plan.recipe.colors[color].name}"
-  })
-
-  parts.join(" and ")
+  palette = plan.recipe.colors
+  colors.map(color => "{plan.added[color][at].with_commas()} {palette[color].name}").join(" and ")
 }
 
 fn pieces(plan: Plan, at: Size) -> Text {

@@ -1,7 +1,8 @@
-// What it means for a recipe's pieces to go where it says. The claims in bench.stet and plan.stet
+// What it means for a recipe's clay to go where it says. The claims in bench.stet and plan.stet
 // use these terms, and none of this runs.
 import ./bench { Stage }
 import ./recipe { Action, Portion, Step }
+import ./section { ColorId }
 
 pub spec fn pieces_made(action: Action) -> Int {
   if action is :cut(count) { count } else { 1 }
@@ -51,5 +52,18 @@ pub spec fn are_named(stages: [Stage], count: Int, sources: [Size], portions: [P
 pub spec fn takes_what_is_named(stages: [Stage]) -> Bool {
   every at, stage in stages {
     are_named(stages, at, stage.sources, pieces_named(stage.step))
+  }
+}
+
+// The colors that a stage takes from the packet are those in its step.
+pub spec fn adds_what_is_named(stage: Stage) -> Bool {
+  stage.additions.map(addition => addition.color) == colors_named(stage.step.action)
+}
+
+pub spec fn colors_named(action: Action) -> [ColorId] {
+  match action {
+    :rod(color, _) | :wrap(color, _) | :ring(_, some(color)) => [color]
+    :blend(middle, edge, _) => [middle, edge]
+    :press(_) | :stretch(_) | :cut(_) | :row | :stack | :ring(_, none) | :keep(_) => []
   }
 }
