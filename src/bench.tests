@@ -1,4 +1,5 @@
 import ./geometry { centroid }
+import ./shapes { Shape }
 
 const start = "color red #ff0000\ncolor white #ffffff\na = rod red 10mm\n"
 
@@ -32,6 +33,14 @@ test "a piece is flipped, and then turned clockwise" {
   ] {
     red = centroid(stages_of("{pair} {placing}")[3].section.inside[0].outline)
     expect red.x.is_near(4.43 * F64(x), 0.01) and red.y.is_near(4.43 * F64(y), 0.01)
+  }
+}
+
+test "a cane is pressed into the shape that's named" {
+  for shape in [Shape.round, :square, :triangle, :hexagon, :petal, :leaf, :wedge(7)] {
+    name: Text = if shape is :wedge(count) { "wedge {count}" } else { "{shape}" }
+    stages = stages_of("press a into {name}\nkeep 1mm of a")
+    expect stages[1].section.outline == shape.outline(stages[0].section.area())
   }
 }
 

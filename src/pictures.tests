@@ -74,6 +74,10 @@ fn expect_shows(svg: Str, cane: Section) {
   (center, scale) = ((box.low + box.high).scale(0.5), 10_000.0 / box.longer_side())
   (drawn, expected) = (read_back(svg), regions(cane))
   expect drawn.size == expected.size
+
+  // The faint edge, and a stretch's dashed line, follow the cane's own outline.
+  edge = (svg.cut_text("<path d='").1 else "").cut('\'').0
+  expect svg.count("<path d=\"{edge}\"") == svg.count("<path d=\"")
   for at, region in expected {
     expect traces(drawn[at].outline, region.outline.map(p => (p - center).scale(scale)))
     var shares = [0.0; 3]
@@ -101,6 +105,14 @@ test "each picture shows its own stage's cane, and gives its size" (sample: Samp
   planned = plan.make(sample.recipe())
   for at, shown in planned.stages { expect_shows(stage(planned, at), shown.section) }
   expect_shows(slice(planned), planned.stages[planned.stages.size - 1].section)
+  expect slice(planned).contains(">{sample.order} mm of a, ")
+}
+
+test "every piece of the largest ring is drawn" {
+  steps = "a = rod red 1mm\ncut a into 1000\na = ring 1000 a\nkeep 1mm of a"
+  planned = plan.make(samples.palette + steps)
+  expect read_back(slice(planned)).size == 1001
+  expect_shows(slice(planned), planned.slice())
 }
 
 test "a blend is painted from its edge to its middle" {

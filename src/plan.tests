@@ -124,6 +124,18 @@ test "the thinnest copy of a detail is the one that counts" {
     == [(0, 2, 90)]
 }
 
+test "a thin detail is found at the far end of the largest ring" {
+  expect blamed("""
+    a = rod red 1mm
+    cut a into 1000
+    dot = blend white to blue 0.5mm
+    b = ring 1000 a around dot packed with white
+    stretch b to 48mm
+    keep 1mm of b
+    """)
+    == [(2, 4, 75)]
+}
+
 test "a recipe that needs too much cane is refused" {
   expect make("{palette}a = rod red 9mm\ncut a into 2\nkeep 600000mm of a") fails Mistake {
     line: 5,
