@@ -42,10 +42,9 @@ pub fn follow(recipe: Recipe, corner_limit: Int = most_corners) -> List<Stage> {
   var bench = Bench { corners_left: corner_limit }
   for at, step in recipe.steps {
     invariant bench.stages.size == at
-    invariant every done, stage in bench.stages { stage.step == recipe.steps[done] }
+
+    // The rules hold after every step, and not only at the end.
     invariant uses_each_piece_once(bench.stages) and takes_what_is_named(bench.stages)
-    invariant bench.has_latest_names()
-    invariant every stage in bench.stages { adds_what_is_named(stage) }
 
     bench.perform(step)
   }

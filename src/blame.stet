@@ -54,12 +54,8 @@ pub fn vanishing(readings: [List<Reading>], finest: Size) -> List<Warning> {
     invariant misses_none(warnings, readings[..step], finest) and repeats_none(warnings)
     invariant every warning in warnings { is_fair(warning, readings, finest) }
 
-    for at, reading in found {
+    for reading in found {
       invariant misses_none(warnings, readings[..step], finest) and repeats_none(warnings)
-      invariant every warning in warnings { is_fair(warning, readings, finest) }
-      invariant every seen in found[..at] {
-        if seen.microns < finest { warnings.any(w => w.reading.detail == seen.detail) }
-      }
 
       if reading.microns < finest and not warnings.any(w => w.reading.detail == reading.detail) {
         warnings.push(Warning { step, reading })

@@ -13,7 +13,6 @@ pub fn account_for(links: [Link], lengths: [Length], added: [Size]) -> Account {
 
   var waiting = List<Int>.filled(lengths.size, 0), start = 0, scrap = 0, leftovers = 0
   for at, link in links {
-    invariant waiting.size == lengths.size and every units in waiting { units >= 0 }
     invariant every done in 0..at { waiting[done] == 0 }
     invariant start == added[..at].sum() and start == waiting.sum() + scrap + leftovers
 

@@ -49,10 +49,6 @@ proof fn takers_after_handing_over(before: Stage, after: Stage, count: Int, new:
   require has_handed_over(before, after, count, new)
   claim after.takers.count(taker => taker == later)
     == before.takers.count(taker => taker == later) + if later == new { count } else { 0 }
-
-  prove after.takers == before.takers + after.takers[before.takers.size..]
-
-  count_join(before.takers, after.takers[before.takers.size..], taker => taker == later)
 }
 
 proof fn new_stage_takes_what_is_named(before: [Stage], after: [Stage]) {

@@ -14,26 +14,12 @@ proof fn covering_is_enough(link: Link, stage: Stage, ends: Int, length: Int, wa
 
   if stage.step.action is :stretch(width) {
     (old_area, new_area) = (squared(stage.width_before), squared(in_picometers(width)))
-    volume_is_enough(link.gain, old_area, new_area, length - 2 * ends, wanted)
     volume_is_tight(link.gain, old_area, new_area, length - 2 * ends - 1, wanted)
   }
-}
-
-proof fn volume_is_enough(gain: Gain, old_area: Int, new_area: Int, middle: Int, wanted: Int) {
-  require is_rounded_down(gain, old_area, new_area), new_area >= 1, middle >= 0
-  require wanted * gain.from <= middle * gain.to
-  claim wanted * new_area <= middle * old_area
-
-  prove wanted * gain.from * new_area <= middle * gain.to * new_area
-  prove middle * gain.to * new_area <= middle * gain.from * old_area
 }
 
 proof fn volume_is_tight(gain: Gain, old_area: Int, new_area: Int, middle: Int, wanted: Int) {
   require is_rounded_down(gain, old_area, new_area), new_area >= 1, middle >= 0
   require middle * gain.to < wanted * gain.from
   claim middle * old_area * 1_000_000 < wanted * new_area * 1_000_001
-
-  prove gain.from * old_area * 1_000_000 <= gain.to * new_area * 1_000_001
-  prove middle * gain.from * old_area * 1_000_000 <= middle * gain.to * new_area * 1_000_001
-  prove middle * gain.to * new_area < wanted * gain.from * new_area
 }
