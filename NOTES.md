@@ -3,7 +3,7 @@
 ## Open questions about the spec
 - **How large is a unit of clay?** The spec doesn't say. It's one cubic millimeter, so that rounding to whole units never shows in a pattern.
 - **Which steps ruin the ends?** Only stretching does. Pressing keeps a cane's area, and so its length.
-- **What is "too thin"?** A rod or a wrap is a detail, and it's too thin when its thinnest copy is thinner than the recipe's `finest`. A wrap is judged at its thinnest spot, however short that is, since the line that it draws would break there. A rod is judged as a whole, since any tip tapers to nothing.
+- **What is "too thin"?** A rod or a wrap is a detail, and it's too thin when its thinnest copy is thinner than the recipe's `finest`. A wrap is judged at its thinnest spot, however short that is, since the line that it draws would break there. Should a very short pinch be let off? A rod is judged as a whole, since any tip tapers to nothing.
 
 ## Rules that must always hold
 1. Pressing, stretching or squeezing a cane never changes a color's share of its cross section.
