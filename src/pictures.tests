@@ -178,3 +178,9 @@ test "a long caption is wrapped, and then cut short" {
   expect text_rows("petal, ".repeat(30), 0, 2).text().ends_with("…</text>\n")
   expect text_rows("é".repeat(99), 0, 2).text().count("é") <= 48
 }
+
+test "a caption is cut at the edge of its card, in any alphabet" {
+  (letter, room) = each(("e", 48), ("é", 48), ("花", 24))
+  expect text_rows(letter.repeat(room), 0, 2).text().contains(">{letter.repeat(room)}<")
+  expect text_rows(letter.repeat(room + 1), 0, 2).text().contains(">{letter.repeat(room)}…<")
+}
