@@ -1,5 +1,6 @@
 // Draws a plan's cross sections as SVG.
 import markup
+import unicode { display_width }
 import unicode/wrapping
 import ./geometry { Point, bounds }
 import ./lengths { Gain }
@@ -90,11 +91,11 @@ fn card(picture: Html, cane: Section, caption: Str) -> Html {
 // Text that doesn't fit in `most_rows` is cut short. The worksheet has all of it.
 fn text_rows(text: Str, top: Int, most_rows: Size) -> Html {
   row_length = 48
-  rows = wrapping.at_spaces(text, F64(row_length), word => F64(word.char_count()))
+  rows = wrapping.at_spaces(text, F64(row_length), word => F64(display_width(word)))
   var lines = List<Html>()
   for at, row in rows.first_items(most_rows) {
-    is_cut = row.char_count() > row_length or (at + 1 == most_rows and rows.size > most_rows)
-    shown: Text = if is_cut { "{row.first_bytes(row_length)}…" } else { row }
+    is_cut = display_width(row) > row_length or (at + 1 == most_rows and rows.size > most_rows)
+    shown: Text = if is_cut { unicode.truncate(row, row_length, "") + "…" } else { row }
     lines.push("<text x='{card_width / 2}' y='{top + 28 * at}' font-size='22'>{shown}</text>\n")
   }
 
