@@ -110,3 +110,14 @@ test "the printed lengths are the plan's, and a cut lists every piece" (sample: 
     }
   }
 }
+
+test "a ball or a sheet that's a little small isn't enough" {
+  sheet =
+    worksheet(plan.make("{samples.palette}a = rod red 14mm\nwrap a in white 1mm\nkeep 34mm of a"))
+
+  // The rod takes 5,236 units, and a ball of 21.5 mm has 5,204.
+  expect sheet.contains(" 21.6 mm\n")
+
+  // A sheet of 47.1 mm has 1,601.
+  expect sheet.contains("Use 1,603 white, as a sheet 47.2 by 34 mm.")
+}
