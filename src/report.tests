@@ -121,3 +121,25 @@ test "a ball or a sheet that's a little small isn't enough" {
   // A sheet of 47.1 mm has 1,601.
   expect sheet.contains("Use 1,603 white, as a sheet 47.2 by 34 mm.")
 }
+
+fn size_in(word: Str) -> F64 { word.to_float() else panic("{word} is a size") }
+
+test "each ball and sheet has enough clay, and a tenth less wouldn't" (sample: Sample) {
+  planned = plan.make(sample.recipe())
+  sheet = worksheet(planned)
+  for name in ["red", "white", "blue"] {
+    row = sheet.lines().first_where(line => line.starts_with("  {name} ")) else continue
+    [_, start, .., ball, "mm"] = row.words().list() else panic("a row ends with its ball")
+    across = size_in(ball)
+    expect (across - 0.1).powi(3) * pi / 6.0 < F64(number(start)) <= across.powi(3) * pi / 6.0
+  }
+
+  for at, told in printed_instructions(sheet) {
+    :wrap(_, thickness) = planned.stages[at].step.action else continue
+    [_, _, _, _, _, "sheet", around, ..] = told.words().list() else panic("a wrap has a sheet")
+    wrapped = planned.stages[at]
+    core = planned.stages[wrapped.sources[0]]
+    needed = (wrapped.section.area() - core.section.area()) / F64(thickness)
+    expect size_in(around) - 0.1 < needed <= size_in(around) + 1e-6
+  }
+}
