@@ -39,7 +39,7 @@ fn amounts(plan: Plan) -> Text {
   for color, account in plan.accounts {
     if account.start == 0 { continue }
     share = percent(plan.slice().area_of(color) / plan.slice().area())
-    ball = (6.0 * F64(account.start) / pi).cbrt()
+    ball = up_to_a_tenth((6.0 * F64(account.start) / pi).cbrt())
     rows.push(columns(plan.recipe.colors[color].name, account) + [share, "{ball.to_fixed(1)} mm"])
   }
 
@@ -53,6 +53,10 @@ fn amounts(plan: Plan) -> Text {
   rows.push(columns("Total", total))
   unicode.format_table(rows, [:left, :right, :right, :right, :right, :right, :right])
 }
+
+// A size that clay is measured out by is never rounded down. The slack is for the rounding of
+// floats, so that one that's exactly enough gets nothing added.
+fn up_to_a_tenth(size: F64) -> F64 { (size * 10.0 - 1e-6).ceil() / 10.0 }
 
 fn columns(label: Str, account: Account) -> List<Text> {
   units = [account.start, account.cane, account.scrap, account.leftovers]
@@ -70,7 +74,7 @@ fn instruction(plan: Plan, at: Size) -> Text {
     :rod(_, _) => "Roll {additions(plan, at)} into a rod {size}."
     :blend(_, _, _) => "Blend {additions(plan, at)}, and roll it up {size}."
     :wrap(_, thickness) => {
-      around = (stage.section.bare_area() / F64(thickness)).round_to(1)
+      around = up_to_a_tenth(stage.section.bare_area() / F64(thickness))
       "Use {additions(plan, at)}, as a sheet {around} by {length} mm. That makes it {size}."
     }
     :press(_) => "Press it until it's {size}."

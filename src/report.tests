@@ -22,15 +22,15 @@ test "a worksheet with every kind of instruction" {
 
     Clay, in units of 1 cubic mm (1,000 units are 1 ml)
       Color   Start   Cane  Scrap  Leftovers  Of the slice  As a ball
-      white   7,516  5,128  1,910        478         62.8%    24.3 mm
-      red     6,545  3,039  2,805        701         37.2%    23.2 mm
+      white   7,516  5,128  1,910        478         62.8%    24.4 mm
+      red     6,545  3,039  2,805        701         37.2%    23.3 mm
       Total  14,061  8,167  4,715      1,179
 
     Steps
        1. a = blend white to red 18mm
           Blend 4,455 white and 4,455 red, and roll it up 18 mm across and 35 mm long.
        2. wrap a in red 1mm
-          Use 2,090 red, as a sheet 59.7 by 35 mm. That makes it 20 mm across and 35 mm long.
+          Use 2,090 red, as a sheet 59.8 by 35 mm. That makes it 20 mm across and 35 mm long.
        3. stretch a to 10mm
           Stretch 35 mm to about 140 mm, and cut out the middle 99 mm.
        4. cut a into 6
@@ -120,6 +120,13 @@ test "a ball or a sheet that's a little small isn't enough" {
 
   // A sheet of 47.1 mm has 1,601.
   expect sheet.contains("Use 1,603 white, as a sheet 47.2 by 34 mm.")
+}
+
+test "a sheet that's exactly enough gets nothing added" {
+  side = each(1..=17)
+  square = "a = rod red 20mm\npress a into square\nstretch a to {side}mm"
+  sheet = worksheet(plan.make("{samples.palette}{square}\nwrap a in white 1mm\nkeep 9mm of a"))
+  expect sheet.contains(" sheet {4 * (side + 1)} by 9 mm")
 }
 
 fn size_in(word: Str) -> F64 { word.to_float() else panic("{word} is a size") }
