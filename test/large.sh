@@ -33,3 +33,15 @@ code=0
 "$PROGRAM" doubling.cane doubling 2> complaint || code=$?
 test "$code" = 1
 grep -q 'too many parts to draw' complaint
+
+# Each of these rods is within the limits, but together they're more units than 64 bits can count.
+{
+  printf '%s\nends 499999mm\n' "$palette"
+  seq 118000 | sed 's/.*/a& = rod red 10000mm\npress a& into square\nstretch a& to 0.02mm/'
+  echo "b = row $(seq 118000 | sed 's/^/a/' | paste -sd,)"
+  echo 'keep 1mm of b'
+} > countless.cane
+code=0
+"$PROGRAM" countless.cane countless 2> complaint || code=$?
+test "$code" = 1
+grep -q 'more than a cubic kilometer of clay' complaint
