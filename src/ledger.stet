@@ -1,11 +1,15 @@
 // Follows the clay of one color forward through a plan, in whole units of one cubic millimeter.
 import ./lengths { Length, Link, flows_forward }
 
+// A cubic kilometer. Any sum of up to this many units fits in an Int.
+pub const most_units = 1_000_000_000_000_000_000
+
 pub data Account { start: Int, cane: Int, scrap: Int, leftovers: Int }
 
 // `added` has the units that each step takes from the packet, and `lengths` are the plan's.
 pub fn account_for(links: [Link], lengths: [Length], added: [Size]) -> Account {
   require flows_forward(links), lengths.size == links.size + 1, added.size == links.size
+  proved require added.sum() <= most_units
   claim result.start == added.sum()
   claim result.start == result.cane + result.scrap + result.leftovers
   claim result.cane >= 0 and result.scrap >= 0 and result.leftovers >= 0

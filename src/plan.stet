@@ -3,7 +3,7 @@ part proofs/plan
 
 import ./bench { Stage }
 import ./blame { Reading, Warning, blames_the_first_step }
-import ./ledger { Account }
+import ./ledger { Account, most_units }
 import ./lengths {
   Gain, Length, Link, in_picometers, is_rounded_down, just_covers, length_at, no_gain, squared,
 }
@@ -90,6 +90,9 @@ pub fn make(text: Str) -> Plan {
   claim if succeeds and result.recipe.ends == 0 {
     every account in result.accounts { account.scrap == 0 }
   }
+
+  // All the colors together can be counted.
+  claim if succeeds { result.accounts.sum(account => account.start) <= most_units }
 
   // The warnings go by each stage's own cross section, and by the recipe's `finest`.
   claim if succeeds {
