@@ -22,4 +22,4 @@
 - A circle is drawn with 96 sides, so a round rod's amount is 0.04% generous. Each amount is rounded up to a whole unit, and the size of its ball or sheet up to 0.1 mm.
 - Each picture has its own scale, and gives its size. A stretch is drawn inside a dashed line for the size that it was.
 - A run replaces its pictures in the folder, and removes the higher-numbered stages that a longer recipe left there. It refuses to replace or remove the recipe itself.
-- These limits keep the arithmetic and memory sound, and a recipe that's past one is refused at that line: sizes from 0.01 mm to 10 m, lengths up to 1 km, counts up to 1,000, wedges from a half to a 360th of a circle, no piece under a billionth of its bundle, and 20 million corners in all the stages' drawings together.
+- These limits keep the arithmetic and memory sound, and a recipe that's past one is refused at that line: sizes from 0.01 mm to 10 m, lengths up to 1 km, a cubic kilometer of clay in all, counts up to 1,000, wedges from a half to a 360th of a circle, no piece under a billionth of its bundle, and 20 million corners in all the stages' drawings together.

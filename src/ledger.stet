@@ -6,6 +6,21 @@ pub const most_units = 1_000_000_000_000_000_000
 
 pub data Account { start: Int, cane: Int, scrap: Int, leftovers: Int }
 
+// `added` has, for each color, the units that each step takes from the packet.
+pub fn can_count(added: [List<Size>]) -> Bool {
+  claim result == (added.sum(by_step => by_step.sum()) <= most_units)
+  claim if result {
+    every by_step in added { by_step.sum() <= most_units }
+  }
+
+  var total: i128 = 0
+  for by_step in added {
+    for units in by_step { total += units }
+  }
+
+  total <= most_units
+}
+
 // `added` has the units that each step takes from the packet, and `lengths` are the plan's.
 pub fn account_for(links: [Link], lengths: [Length], added: [Size]) -> Account {
   require flows_forward(links), lengths.size == links.size + 1, added.size == links.size

@@ -18,3 +18,10 @@ test "a cut that doesn't divide evenly leaves no crumbs" (units: u16) {
   cut = Link { ..rod, takers: [2, 2, 2] }
   expect account_for([rod, cut], [30, 30, 10], [units, 0]).cane == units
 }
+
+test "a cubic kilometer can be counted, and no more" {
+  half = List<Size>.filled(50, most_units / 100)
+  expect can_count([half, half])
+  expect not can_count([half, [1], half])
+  expect not can_count(List.filled(20, half))
+}

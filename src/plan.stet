@@ -120,6 +120,11 @@ pub fn make(text: Str) -> Plan {
   }
 
   added = List.filled_by(parsed.colors.size, color => units_by_step(making, color, needed))
+  if not ledger.can_count(added) {
+    message = "this would need more than a cubic kilometer of clay"
+    fail Mistake { line: stages[making.size].step.line, message }
+  }
+
   accounts = added.map(by_step => ledger.account_for(links, needed, by_step))
   readings = stages.map(stage => readings_of(stage.section))
   warnings = blame.vanishing(readings, parsed.finest.units * microns_per_hundredth)
