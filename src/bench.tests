@@ -1,3 +1,4 @@
+import tasks
 import ./geometry { centroid }
 import ./shapes { Shape }
 
@@ -77,4 +78,25 @@ test "a speck can't be squeezed around a huge core" {
   expect complaint("{speck}core = rod white 9000mm\nb = ring 2 a around core\nkeep 1mm of b")
     == "9: one of these pieces is less than a billionth of the bundle"
   expect complaint("{speck}core = rod white 9mm\nb = ring 2 a around core\nkeep 1mm of b") == "none"
+}
+
+// Bending these 5,000 stripes turns their 20,000 corners into hundreds of thousands.
+const stripes = """
+  press a into square
+  cut a into 100
+  a = row 100 a
+  stretch a to 10mm
+  cut a into 50
+  a = row 50 a
+  """
+
+// 100,000 corners take 1.6 MB, and their regions a few more.
+fn expect_refused_in_little_memory(steps: Str) {
+  limits = tasks.Limits { memory: 8 << 20 }
+  message = tasks.isolated(limits, () => complaint("{steps}\nkeep 1mm of a", 100_000))
+  expect message == "{3 + steps.lines().size}: by now the pattern has too many parts to draw"
+}
+
+test "a press is stopped before it has drawn far more than the limit" {
+  expect_refused_in_little_memory("{stripes}\npress a into round")
 }
