@@ -100,3 +100,29 @@ fn expect_refused_in_little_memory(steps: Str) {
 test "a press is stopped before it has drawn far more than the limit" {
   expect_refused_in_little_memory("{stripes}\npress a into round")
 }
+
+test "so is every other step that bends its pieces" {
+  last_step = each(
+    "a = ring a, dot",
+    "a = ring a, dot around big",
+    "a = ring big, dot around a",
+    "a = ring big, dot around a packed with red\npress a into square",
+  )
+
+  expect_refused_in_little_memory("{stripes}\ndot = rod red 1mm\nbig = rod red 60mm\n{last_step}")
+}
+
+test "a bundle's pieces share the limit" {
+  // Each of these 30 pieces would be within it by itself.
+  pieces = """
+    press a into square
+    cut a into 500
+    a = row 500 a
+    press a into square
+    dot = rod red 1mm
+    cut dot into 2
+    a = ring 2 dot around a packed with red
+    cut a into 30
+    """
+  expect_refused_in_little_memory("{pieces}\na = {each("row", "stack", "ring")} 30 a")
+}
