@@ -8,7 +8,7 @@ import ./routing {
   adds_what_is_named, are_named, colors_named, is_latest, one_by_one, pieces_made, pieces_named,
   repetition, takes_what_is_named, uses_each_piece_once,
 }
-import ./section { ColorId, Section }
+import ./section { Allowance, ColorId, Section, TooIntricate }
 import ./words { Mistake, widest }
 
 // Each bundle of bundles multiplies the drawing, so a short recipe could otherwise fill any memory.
@@ -88,7 +88,10 @@ fn Bench.perform(edit self, step: Step) {
   }
 
   width_before = picometers(pieces.first()?.width() else 0.0)
-  made = make(step, @stages.size, pieces)
+  made = make(step, @stages.size, pieces, @corners_left) catch TooIntricate(_) {
+    fail too_intricate(step)
+  }
+
   if made.width() > F64(widest) + 0.005 {
     fail mistake(step, "{step.name} would be more than ten meters across")
   }
@@ -238,13 +241,14 @@ fn Stage.hand_over(edit self, count: Size, taker: Size) -> Bool {
   true
 }
 
-fn make(step: Step, number: Size, take pieces: List<Section>) -> Section {
+fn make(step: Step, number: Size, take pieces: List<Section>, corners_left: Int) -> Section {
+  var allowance = Allowance { corners: corners_left }
   match step.action {
     :rod(color, diameter) => section.rod(color, F64(diameter), number)
     :blend(middle, edge, diameter) => section.blend(middle, edge, F64(diameter), number)
     :wrap(color, thickness) => section.wrapped(pieces.remove(0), color, F64(thickness), number)
     :press(shape) => {
-      pieces[0].press(shape)
+      pieces[0].press(shape, edit allowance)
       pieces.remove(0)
     }
     :stretch(width) => {
@@ -258,12 +262,12 @@ fn make(step: Step, number: Size, take pieces: List<Section>) -> Section {
       pieces.remove(0)
     }
     :cut(_) | :keep(_) => pieces.remove(0)
-    :row => bundles.row(pieces)
-    :stack => bundles.stack(pieces)
+    :row => bundles.row(pieces, edit allowance)
+    :stack => bundles.stack(pieces, edit allowance)
     :ring(core, packing) => {
       middle = if core is none { none } else { pieces.pop() }
       if packing is some(color) { return bundles.packed_ring(pieces, middle, color) }
-      bundles.ring(pieces, middle)
+      bundles.ring(pieces, middle, edit allowance)
     }
   }
 }

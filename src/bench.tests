@@ -104,9 +104,9 @@ test "a press is stopped before it has drawn far more than the limit" {
 test "so is every other step that bends its pieces" {
   last_step = each(
     "a = ring a, dot",
-    "a = ring a, dot around big",
+    "a = ring a turned 90, dot around big",
     "a = ring big, dot around a",
-    "a = ring big, dot around a packed with red\npress a into square",
+    "press a into square\npress a turned 45 into petal",
   )
 
   expect_refused_in_little_memory("{stripes}\ndot = rod red 1mm\nbig = rod red 60mm\n{last_step}")

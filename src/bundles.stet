@@ -2,7 +2,7 @@
 // fill it, or keep their shapes while another color fills the gaps.
 import math { pi, tau }
 import ./geometry { Point, angle_of, bounds, point, reach, rotated }
-import ./section { ColorId, Paint, Section }
+import ./section { Allowance, ColorId, Paint, Section }
 import ./shapes { Shape, circle, rectangle }
 import ./warp { Rim, Warp }
 
@@ -21,7 +21,7 @@ fn block_height(piece: Section) -> F64 {
 
 // Squeezes the pieces into a rectangle, from left to right. Larger ones have more say in its
 // height.
-pub fn row(take pieces: List<Section>) -> Section {
+pub fn row(take pieces: List<Section>, edit allowance: Allowance) -> Section {
   require pieces.size > 0
 
   area = total_area(pieces)
@@ -29,7 +29,7 @@ pub fn row(take pieces: List<Section>) -> Section {
   var left = -area / height / 2.0
   for edit piece in pieces {
     width = piece.area() / height
-    piece.press_into(rectangle(width, height))
+    piece.press_into(rectangle(width, height), edit allowance)
     piece.shift(point(left + width / 2.0, 0.0))
     left += width
   }
@@ -38,17 +38,17 @@ pub fn row(take pieces: List<Section>) -> Section {
 }
 
 // Squeezes the pieces into a rectangle, from top to bottom.
-pub fn stack(take pieces: List<Section>) -> Section {
+pub fn stack(take pieces: List<Section>, edit allowance: Allowance) -> Section {
   require pieces.size > 0
 
   for edit piece in pieces { piece.turn(pi / 2.0) }
-  var bundle = row(pieces)
+  var bundle = row(pieces, edit allowance)
   bundle.turn(-pi / 2.0)
   bundle
 }
 
 // Squeezes the pieces into a circle, clockwise from the top, with the bottom of each facing in.
-pub fn ring(take pieces: List<Section>, take core: Section?) -> Section {
+pub fn ring(take pieces: List<Section>, take core: Section?, edit allowance: Allowance) -> Section {
   require pieces.size >= 2
 
   ring_area = total_area(pieces)
@@ -60,11 +60,11 @@ pub fn ring(take pieces: List<Section>, take core: Section?) -> Section {
   for edit piece in pieces {
     share = piece.area() / ring_area
     place -= share
-    fit_under_arc(edit piece, rim.part(place, share), hole, share)
+    fit_under_arc(edit piece, rim.part(place, share), hole, share, edit allowance)
   }
 
   if edit core is some(middle) {
-    middle.press_into(outline.map(corner => corner.scale(hole)))
+    middle.press_into(outline.map(corner => corner.scale(hole)), edit allowance)
     pieces.push(middle)
   }
 
@@ -73,11 +73,17 @@ pub fn ring(take pieces: List<Section>, take core: Section?) -> Section {
 
 // Fits a piece between an arc and its copy that's `hole` times as far from the origin. The arc is
 // `share` of a full circle.
-fn fit_under_arc(edit piece: Section, arc: [Point], hole: F64, share: F64) {
+fn fit_under_arc(
+  edit piece: Section,
+  arc: [Point],
+  hole: F64,
+  share: F64,
+  edit allowance: Allowance,
+) {
   tilt = angle_of(arc[0]) + share * pi - pi / 2.0
   upright = arc.map(corner => rotated(corner, geometry.direction(-tilt)))
   if hole == 0.0 and share < 0.501 {
-    piece.press_into([point(0.0, 0.0)] + upright)
+    piece.press_into([point(0.0, 0.0)] + upright, edit allowance)
   } else {
     // This space is too curved to be a mold, so the piece is pressed into a trapezoid and then
     // bent.
@@ -90,8 +96,8 @@ fn fit_under_arc(edit piece: Section, arc: [Point], hole: F64, share: F64) {
       [left.scale(hole), right.scale(hole)]
     }
 
-    piece.press_into(inner + [right, left])
-    piece.warp(Warp.between_paths([right, left], upright))
+    piece.press_into(inner + [right, left], edit allowance)
+    piece.warp(Warp.between_paths([right, left], upright), edit allowance)
   }
 
   piece.turn(tilt)

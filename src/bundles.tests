@@ -1,3 +1,4 @@
+import ./samples { plenty }
 import ./geometry { centroid, next_corner }
 import ./section { rod, wrapped }
 
@@ -14,18 +15,20 @@ data Sample { diameter: Millimeters, shape: Shape, degrees: Degrees }
 type Layout = row | stack | ring | cored_ring | packed_ring | cored_packed_ring
 
 fn Sample.cane(self, position: Size) -> Section {
+  var allowance = plenty
   var cane = wrapped(rod(first_color + position, F64(@diameter), 0), border, 1.0, 1)
-  cane.press(@shape)
+  cane.press(@shape, edit allowance)
   cane.turn(F64(@degrees).to_radians())
   cane
 }
 
 fn Layout.join(self, pieces: List<Section>) -> Section {
+  var allowance = plenty
   match self {
-    :row => row(pieces)
-    :stack => stack(pieces)
-    :ring => ring(pieces, none)
-    :cored_ring => ring(pieces[1..], pieces[0])
+    :row => row(pieces, edit allowance)
+    :stack => stack(pieces, edit allowance)
+    :ring => ring(pieces, none, edit allowance)
+    :cored_ring => ring(pieces[1..], pieces[0], edit allowance)
     :packed_ring => packed_ring(pieces, none, packing)
     :cored_packed_ring => packed_ring(pieces[1..], pieces[0], packing)
   }
@@ -82,24 +85,31 @@ fn rods(diameters: [F64]) -> List<Section> { diameters.map(diameter => rod(0, di
 fn centers(bundle: Section) -> List<Point> { bundle.inside.map(piece => centroid(piece.outline)) }
 
 test "a row runs to the right, a stack down, and a ring clockwise from the top" {
-  expect centers(row(rods([4.0, 4.0])))[0].x < 0.0
-  expect centers(stack(rods([4.0, 4.0])))[0].y > 0.0
+  var allowance = plenty
+  expect centers(row(rods([4.0, 4.0]), edit allowance))[0].x < 0.0
+  expect centers(stack(rods([4.0, 4.0]), edit allowance))[0].y > 0.0
 
   four = rods([4.0, 4.0, 4.0, 4.0])
-  for bundle in [ring(four, none), ring(four, four[0]), packed_ring(four, none, packing)] {
+  for bundle in [
+    ring(four, none, edit allowance),
+    ring(four, four[0], edit allowance),
+    packed_ring(four, none, packing),
+  ] {
     expect angle_of(centers(bundle)[0]).is_near(pi / 2.0, 1e-6)
     expect angle_of(centers(bundle)[1]).is_near(0.0, 1e-6)
   }
 }
 
 test "a piece that's more than half of a ring bends around the other" {
-  bundle = ring(rods([9.0, 3.0]), none)
+  var allowance = plenty
+  bundle = ring(rods([9.0, 3.0]), none, edit allowance)
   expect bundle.inside[0].area().is_near(bundle.area() * 0.9, 1e-5)
 }
 
 test "wedges that make a circle aren't distorted" {
+  var allowance = plenty
   wedge = Sample { diameter: 10, shape: :wedge(6), degrees: 0 }.cane(0)
-  top = ring(List.filled(6, wedge), none).inside[0]
+  top = ring(List.filled(6, wedge), none, edit allowance).inside[0]
   expect top.inside[0].width().is_near(wedge.inside[0].width(), 0.01)
 }
 

@@ -1,3 +1,4 @@
+import ./samples { plenty }
 import ./geometry { next_corner, point }
 import ./section
 import ./shapes { Shape, rectangle }
@@ -31,13 +32,14 @@ fn plain_distance(corners: [Point], outline: [Point]) -> F64 {
 type Degrees = Int where 0 <= it < 360
 
 test "a gap is what a plain search finds" (first: Shape, degrees: Degrees, second: Shape) {
+  var allowance = plenty
   var core = section.rod(0, 10.0, 0)
-  core.press(first)
+  core.press(first, edit allowance)
   var cane = section.wrapped(core, 1, 0.5, 1)
   expect gap(cane.inside[0].outline, cane.outline).is_near(0.5, 1e-9)
 
   cane.turn(F64(degrees).to_radians())
-  cane.press(second)
+  cane.press(second, edit allowance)
   (inner, outer) = (cane.inside[0].outline, cane.outline)
   plain = min(plain_distance(inner, outer), plain_distance(outer, inner))
   expect gap(inner, outer).is_near(plain, 1e-9)
@@ -58,10 +60,11 @@ test "the least width is what turning the shape finds" (
   degrees: Degrees,
   second: Shape,
 ) {
+  var allowance = plenty
   var cane = section.wrapped(section.rod(0, 10.0, 0), 1, 0.5, 1)
-  cane.press(first)
+  cane.press(first, edit allowance)
   cane.turn(F64(degrees).to_radians())
-  cane.press(second)
+  cane.press(second, edit allowance)
   outline = cane.inside[0].outline
   var plain = F64.infinity()
   for tenths in 0..1800 {

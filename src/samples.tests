@@ -1,6 +1,9 @@
 // Generated recipes for the other modules' tests. Every one of them is valid.
+import ./section { Allowance }
 
 pub const palette = "color red #ff0000\ncolor white #ffffff\ncolor blue #0000ff\n"
+
+pub const plenty = Allowance { corners: 20_000_000 }
 
 type Hue = red | white | blue
 type Outline = round | square | triangle | hexagon | petal | leaf

@@ -68,7 +68,7 @@ pub fn Section.corner_count(self) -> Int {
   total
 }
 
-fn Section.redraw(edit self, change: fn([Point]) -> Polygon) {
+fn Section.redraw<E>(edit self, change: fn([Point]) -> Polygon fails E) {
   @outline = change(@outline)
   for edit part in @inside { part.redraw(change) }
 }
@@ -86,19 +86,32 @@ pub fn Section.flip(edit self) {
   @redraw(outline => outline.reversed().map(p => point(-p.x, p.y)))
 }
 
-pub fn Section.warp(edit self, warp: Warp) { @redraw(outline => warp.apply(outline)) }
+// How many more corners may be drawn. Bending an edge adds some, and can multiply a cane's by 25.
+pub data Allowance { corners: Int }
+pub data TooIntricate {}
+
+pub fn Section.warp(edit self, warp: Warp, edit allowance: Allowance) {
+  @redraw(outline => {
+    moved = warp.apply(outline)
+    allowance.corners -= moved.size - outline.size
+    if allowance.corners < 0 { fail TooIntricate {} }
+    moved
+  })
+}
 
 pub fn Section.stretch(edit self, width: F64) {
   factor = width / @width()
   @redraw(outline => outline.map(p => p.scale(factor)))
 }
 
-pub fn Section.press(edit self, shape: Shape) { @press_into(shape.outline(@area())) }
+pub fn Section.press(edit self, shape: Shape, edit allowance: Allowance) {
+  @press_into(shape.outline(@area()), edit allowance)
+}
 
 // Presses a whole cane into a convex mold of the same area, wherever that is.
-pub fn Section.press_into(edit self, mold: [Point]) {
+pub fn Section.press_into(edit self, mold: [Point], edit allowance: Allowance) {
   center = centroid(mold)
-  @warp(Warp.between_outlines(@outline, mold.map(corner => corner - center)))
+  @warp(Warp.between_outlines(@outline, mold.map(corner => corner - center)), edit allowance)
   @shift(center)
   @outline = mold
 }

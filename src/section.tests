@@ -1,4 +1,5 @@
 import math { pi }
+import ./samples { plenty }
 
 const red = 0
 const white = 1
@@ -35,10 +36,11 @@ type Degrees = Int where 0 <= it < 360
 type Reshaping = press(Shape) | turn(Degrees) | flip | halve
 
 test "reshaping keeps each color's share" (steps: List<Reshaping>) {
+  var allowance = plenty
   var cane = bullseye()
   for step in steps {
     match step {
-      :press(shape) => cane.press(shape)
+      :press(shape) => cane.press(shape, edit allowance)
       :turn(degrees) => cane.turn(F64(degrees).to_radians())
       :flip => cane.flip()
       :halve => cane.stretch(cane.width() / 2.0)
@@ -49,8 +51,9 @@ test "reshaping keeps each color's share" (steps: List<Reshaping>) {
 }
 
 test "pressing keeps the area" (shape: Shape) {
+  var allowance = plenty
   var cane = bullseye()
-  cane.press(shape)
+  cane.press(shape, edit allowance)
   expect cane.area().is_near(bullseye().area(), 1e-9)
 }
 
@@ -62,8 +65,9 @@ test "details shrink with the cane" {
 }
 
 test "pressing a cane flat thins its details" {
+  var allowance = plenty
   var cane = bullseye()
-  cane.press_into(shapes.rectangle(cane.area() / 2.0, 2.0))
+  cane.press_into(shapes.rectangle(cane.area() / 2.0, 2.0), edit allowance)
   expect thickness_of(cane, 0).is_near(2.0 * 10.0 / 16.0, 1e-6)
   expect thickness_of(cane, 2) < 0.3
 }
