@@ -107,6 +107,19 @@ test "a rod is too thin if all of it is narrower than the finest detail" {
     == [(0, 2, 87)]
 }
 
+test "a plump, bent rod is too thin if no part of it is thick enough" {
+  // The largest circle that fits in the rod is 8.03 mm across.
+  warnings = blamed("""
+    finest 8.1mm
+    a = rod red 10mm
+    wrap a in white 5mm
+    press a into square
+    press a turned 15 into wedge 3
+    keep 1mm of a
+    """)
+  expect warnings.map(w => (w.0, w.1)) == [(1, 1), (0, 3)]
+}
+
 test "a thickness that's halfway between two readings isn't blamed on a later turn" {
   // The rod ends up 0.0095 mm across.
   start = "finest 0.01mm\na = rod red 53mm\nwrap a in white 503.5mm\nstretch a to 0.19mm"
