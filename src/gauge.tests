@@ -1,4 +1,5 @@
 import ./samples { plenty }
+import ./bundles
 import ./geometry { next_corner, point }
 import ./section
 import ./shapes { Shape, rectangle }
@@ -89,4 +90,57 @@ test "a flat triangle is as wide as it's high" (degrees: Degrees) {
   heading = geometry.direction(F64(degrees).to_radians())
   flat = [point(0.0, 0.0), point(9.0, 0.0), point(3.0, 1.0)].map(p => geometry.rotated(p, heading))
   expect least_width(convex_hull(flat)).is_near(1.0, 1e-9)
+}
+
+fn covers(outline: [Point], p: Point) -> Bool {
+  var is_inside = false
+  for at, a in outline {
+    b = next_corner(outline, at)
+    if (a.y > p.y) != (b.y > p.y) and p.x < a.x + (b.x - a.x) * (p.y - a.y) / (b.y - a.y) {
+      is_inside = not is_inside
+    }
+  }
+
+  is_inside
+}
+
+// Whether a circle fits with its center in the square that reaches `half` to each side of `p`. It
+// says no for sure, and yes if the circle is within 1% of fitting.
+fn has_room(outline: [Point], radius: F64, p: Point, half: F64) -> Bool {
+  distance = plain_distance([p], outline)
+  depth = if covers(outline, p) { distance } else { -distance }
+  if depth >= 0.99 * radius { return true }
+  if depth + half * 2.0.sqrt() < radius { return false }
+  rectangle(half, half).any(corner => has_room(outline, radius, p + corner, half / 2.0))
+}
+
+fn fits_circle(outline: [Point], diameter: F64) -> Bool {
+  box = bounds(outline)
+  has_room(outline, diameter / 2.0, box.low.mix(box.high, 0.5), box.longer_side() / 2.0)
+}
+
+type Millimeters = Int where 1 <= it <= 20
+
+// A rod that's squeezed beside another, and then pressed twice.
+data Squeezed { other: Millimeters, is_ring: Bool, presses: [(Degrees, Shape); 2] }
+
+fn Squeezed.outline(self) -> Polygon {
+  var allowance = plenty
+  rods: List<section.Section> = [section.rod(0, 10.0, 0), section.rod(1, F64(@other), 1)]
+  var cane = if @is_ring {
+    bundles.ring(rods, none, edit allowance)
+  } else {
+    bundles.row(rods, edit allowance)
+  }
+
+  for (degrees, shape) in @presses {
+    cane.turn(F64(degrees).to_radians())
+    cane.press(shape, edit allowance)
+  }
+
+  cane.inside[0].outline
+}
+
+test "a rod is somewhere as thick as it's said to be" (rod: Squeezed) {
+  expect fits_circle(rod.outline(), breadth(rod.outline()))
 }
