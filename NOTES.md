@@ -14,7 +14,7 @@
 6. The pictures show the same cane that the amounts are for.
 
 ## Other rules
-- A wrap's thickness is the least distance between its inner and outer edges. A rod's or a blend's is the short side of a rectangle with its area and perimeter, or its diameter if it's more compact than that, but never more than the narrowest slot that it fits in. Both are rounded to 0.001 mm, with halves going down, and a detail of exactly `finest` survives.
+- A wrap's thickness is the least distance between its inner and outer edges. A rod's or a blend's is the short side of a rectangle with its area and perimeter, or its diameter if it's more compact than that, but never more than the largest circle that's found to fit inside it. Both are rounded to 0.001 mm, with halves going down, and a detail of exactly `finest` survives.
 - Packing, and the bands within a blend, aren't details. A wrap is one even if it lies against its own color.
 - A detail that's too thin stays in the pictures and the amounts. It's reported even if a later step thickens it.
 - A spare piece is as long as the first piece that's used from the same cut.

@@ -59,7 +59,7 @@ The proofs are about the plan that the worksheet and the pictures are made from 
    - Only tested: measuring how wide a cane is before a stretch, which is done to a billionth of a millimeter. The proof takes that width as given.
 4. **A thin detail is blamed on the first step.**
    - Proved: each detail that's measured as thinner than the recipe's `finest`, at any stage, gets exactly one warning, which names the first such stage. There are no other warnings.
-   - Only tested: finding every copy of every detail in a cross section, and measuring it. A wrap's thinnest spot is compared with a plain search. A rod's thickness is an estimate, which can be high if the rod is both plump and bent.
+   - Only tested: finding every copy of every detail in a cross section, and measuring it. A wrap's thinnest spot is compared with a plain search. So is a rod's thickness, to show that a circle of that size fits inside it. That's an estimate which errs on the thin side, by far for a rod with a long tip or tail.
 5. **No piece is used twice.**
    - Proved: each step takes just the pieces that it names, from the latest cane of each name. Each piece that's made goes to one later step, or is spare.
    - Only tested: that those pieces are the ones drawn, flipped and turned as the step says.

@@ -1,5 +1,5 @@
 // Measures how thick a region of clay is, in millimeters.
-import ./geometry { Bounds, Point, Polygon, area, bounds, next_corner, perimeter, reach }
+import ./geometry { Bounds, Point, area, bounds, centroid, next_corner, perimeter, point }
 
 // Returns the thickness of a solid region, taken as a whole.
 pub fn breadth(outline: [Point]) -> F64 {
@@ -11,47 +11,82 @@ pub fn breadth(outline: [Point]) -> F64 {
   // This is the short side of the rectangle with the same area and perimeter, which suits a strip
   // however it bends. It's also right for a circle, but makes an oval thicker than it is anywhere.
   as_rectangle = 4.0 * amount / (edge + max(edge * edge - 16.0 * amount, 0.0).sqrt())
-  min(as_rectangle, least_width(convex_hull(outline)))
+  2.0 * largest_circle(outline, as_rectangle / 2.0)
 }
 
-fn convex_hull(points: [Point]) -> Polygon {
-  ordered = points.sorted_by(p => (p.x, p.y))
-  half_hull(ordered) + half_hull(ordered.reversed())
-}
+data Side { start: Point, end: Point, inward: Point }
 
-// Returns the corners of a path through sorted points that only turns left, without its last.
-fn half_hull(ordered: [Point]) -> List<Point> {
-  var kept = List<Point>()
-  for p in ordered {
-    while kept.last_items(2) is [a, b] and (b - a).cross(p - a) <= 0.0 { _ = kept.pop() }
-    kept.push(p)
+fn sides_of(outline: [Point]) -> List<Side> {
+  var sides = List<Side>()
+  for at, start in outline {
+    end = next_corner(outline, at)
+    along = (end - start).normalize() else continue
+    sides.push(Side { start, end, inward: point(-along.y, along.x) })
   }
 
-  _ = kept.pop()
-  kept
+  sides
 }
 
-// Returns the width of the narrowest straight slot that the polygon fits in.
-fn least_width(convex: [Point]) -> F64 {
-  // Rounding can make a corner on a straight edge seem to dip, which mustn't end the search.
-  noise = reach(convex) * 1e-12
+// About how many places are tried, though each side has at least its middle. With a whole number,
+// the rounding of floats would decide how many a square's sides get.
+const places_around = 150.7
 
-  // The slot lies along an edge, and the corner that's opposite moves around as the edge does.
-  var least = F64.infinity(), opposite = 0
-  for at, corner in convex {
-    along = (next_corner(convex, at) - corner).normalize() else continue
-    var height = along.cross(convex[opposite % convex.size] - corner)
-    while opposite < at + convex.size {
-      next_height = along.cross(next_corner(convex, opposite) - corner)
-      if next_height < height - noise { break }
-      height = max(height, next_height)
-      opposite += 1
+// Grows a circle from the centroid, and from places all around the outline. Returns the largest
+// radius that fits, up to `limit`. Turning or flipping the outline doesn't change the places, so a
+// step that does only that isn't blamed.
+fn largest_circle(outline: [Point], limit: F64) -> F64 {
+  (sides, spacing) = (sides_of(outline), perimeter(outline) / places_around)
+
+  // A circle that starts on a slightly bumpy outline is stopped by the next bump.
+  var largest = min(limit, room_around(centroid(outline), sides)), blocker = 0
+  for at, side in sides {
+    pairs = ((side.end - side.start).length() / spacing / 2.0).to_int() else panic("it has area")
+    for place in 0..=2 * pairs {
+      if largest > limit * (1.0 - 1e-10) { return limit }
+      p = side.start.mix(side.end, (F64(place) + 0.5) / F64(2 * pairs + 1))
+
+      // The side that stopped the last circle is likely to stop this one, so it's tried first.
+      var radius = limit
+      for _ in 0..sides.size {
+        if blocker != at { radius = min(radius, sides[blocker].room(p, side.inward)) }
+        if radius <= largest { break }
+        blocker = if blocker + 1 < sides.size { blocker + 1 } else { 0 }
+      }
+
+      largest = max(largest, radius)
     }
-
-    least = min(least, height.abs())
   }
 
-  least
+  largest
+}
+
+// Returns the distance from `p` to the nearest side, or 0 if it's outside them.
+fn room_around(p: Point, sides: [Side]) -> F64 {
+  var least = F64.infinity(), is_inside = false
+  for side in sides {
+    least = min(least, squared_to_edge(p, side.start, side.end))
+    is_level = (side.start.y > p.y) != (side.end.y > p.y)
+    if is_level and (side.inward.dot(p - side.start) > 0.0) == (side.inward.x > 0.0) {
+      is_inside = not is_inside
+    }
+  }
+
+  if is_inside { least.sqrt() } else { 0.0 }
+}
+
+// Returns the radius at which a circle that grows from `p` toward `heading` meets this side. Its
+// end is left to the next side, which starts there.
+fn Side.room(self, p: Point, heading: Point) -> F64 {
+  to_start = @start - p
+  (height, closing) = (-@inward.dot(to_start), (@inward - heading).length_squared() / 2.0)
+  if height > 0.0 and closing > 0.0 {
+    radius = height / closing
+    foot = (heading.scale(radius) - to_start).dot(@end - @start)
+    if 0.0 <= foot <= (@end - @start).length_squared() { return radius }
+  }
+
+  ahead = heading.dot(to_start)
+  if ahead > 0.0 { to_start.length_squared() / (2.0 * ahead) } else { F64.infinity() }
 }
 
 // Returns the width of the narrowest place between two outlines that don't cross.

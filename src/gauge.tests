@@ -1,6 +1,6 @@
-import ./samples { plenty }
 import ./bundles
-import ./geometry { next_corner, point }
+import ./geometry { Polygon }
+import ./samples { plenty }
 import ./section
 import ./shapes { Shape, rectangle }
 
@@ -56,7 +56,7 @@ test "the breadth of a circle, a strip, an oval and a bent strip" {
   expect breadth(elbow.map(((x, y)) => point(x, y))).is_near(1.0, 1e-9)
 }
 
-test "the least width is what turning the shape finds" (
+test "a rod is never thicker than a slot that it fits in" (
   first: Shape,
   degrees: Degrees,
   second: Shape,
@@ -73,9 +73,7 @@ test "the least width is what turning the shape finds" (
     plain = min(plain, bounds(outline.map(p => geometry.rotated(p, heading))).width())
   }
 
-  // The best of those turns is within a twentieth of a degree.
-  slack = 2.0 * geometry.reach(outline) * 0.05.to_radians()
-  expect plain - slack <= least_width(convex_hull(outline)) <= plain + 1e-9
+  expect breadth(outline) <= plain + 1e-9
 }
 
 test "corners along a straight edge don't change a width" (degrees: Degrees) {
@@ -83,13 +81,14 @@ test "corners along a straight edge don't change a width" (degrees: Degrees) {
   box = rectangle(9.0, 2.0).map(p => geometry.rotated(p, heading))
   outline =
     List.filled_by(40, at => box[at / 10].mix(next_corner(box, at / 10), F64(at % 10) / 10.0))
-  expect least_width(convex_hull(outline)).is_near(2.0, 1e-9)
+  expect breadth(outline).is_near(2.0, 1e-9)
 }
 
-test "a flat triangle is as wide as it's high" (degrees: Degrees) {
+test "the circle in a flat triangle is found, to 1%" (degrees: Degrees) {
   heading = geometry.direction(F64(degrees).to_radians())
   flat = [point(0.0, 0.0), point(9.0, 0.0), point(3.0, 1.0)].map(p => geometry.rotated(p, heading))
-  expect least_width(convex_hull(flat)).is_near(1.0, 1e-9)
+  exact = 2.0 * area(flat) / perimeter(flat)
+  expect 0.99 * exact < largest_circle(flat, 9.0) <= exact + 1e-9
 }
 
 fn covers(outline: [Point], p: Point) -> Bool {
@@ -143,4 +142,20 @@ fn Squeezed.outline(self) -> Polygon {
 
 test "a rod is somewhere as thick as it's said to be" (rod: Squeezed) {
   expect fits_circle(rod.outline(), breadth(rod.outline()))
+}
+
+test "no circle that's a tenth larger than the one that's found would fit" (rod: Squeezed) {
+  diameter = 2.0 * largest_circle(rod.outline(), 99.0)
+  expect fits_circle(rod.outline(), diameter) and not fits_circle(rod.outline(), 1.1 * diameter)
+}
+
+test "turning or flipping a rod doesn't change its breadth" (rod: Squeezed, degrees: Degrees) {
+  heading = geometry.direction(F64(degrees).to_radians())
+  moved = rod.outline().reversed().map(p => geometry.rotated(point(-p.x, p.y), heading))
+  expect breadth(moved).is_near(breadth(rod.outline()), 1e-6)
+}
+
+test "the hollow of a curled rod isn't part of it" {
+  corners = [(0, 0), (9, 0), (9, 1), (1, 1), (1, 8), (9, 8), (9, 9), (0, 9)]
+  expect largest_circle(corners.map(((x, y)) => point(F64(x), F64(y))), 9.0) < 0.6
 }
