@@ -1,5 +1,5 @@
-import ./samples { plenty }
-import ./geometry { centroid, next_corner }
+import ./geometry { centroid }
+import ./samples { covers, plenty }
 import ./section { rod, wrapped }
 
 const border = 0
@@ -32,18 +32,6 @@ fn Layout.join(self, pieces: List<Section>) -> Section {
     :packed_ring => packed_ring(pieces, none, packing)
     :cored_packed_ring => packed_ring(pieces[1..], pieces[0], packing)
   }
-}
-
-fn covers(outline: [Point], p: Point) -> Bool {
-  var is_inside = false
-  for at, a in outline {
-    b = next_corner(outline, at)
-    if (a.y > p.y) != (b.y > p.y) and p.x < a.x + (b.x - a.x) * (p.y - a.y) / (b.y - a.y) {
-      is_inside = not is_inside
-    }
-  }
-
-  is_inside
 }
 
 test "a bundle has all of each piece's clay, with no overlaps and no air" (

@@ -1,6 +1,6 @@
 import ./bundles
 import ./geometry { Polygon }
-import ./samples { plenty }
+import ./samples { covers, plenty }
 import ./section
 import ./shapes { Shape, rectangle }
 
@@ -89,18 +89,6 @@ test "the circle in a flat triangle is found, to 1%" (degrees: Degrees) {
   flat = [point(0.0, 0.0), point(9.0, 0.0), point(3.0, 1.0)].map(p => geometry.rotated(p, heading))
   exact = 2.0 * area(flat) / perimeter(flat)
   expect 0.99 * exact < largest_circle(flat, 9.0) <= exact + 1e-9
-}
-
-fn covers(outline: [Point], p: Point) -> Bool {
-  var is_inside = false
-  for at, a in outline {
-    b = next_corner(outline, at)
-    if (a.y > p.y) != (b.y > p.y) and p.x < a.x + (b.x - a.x) * (p.y - a.y) / (b.y - a.y) {
-      is_inside = not is_inside
-    }
-  }
-
-  is_inside
 }
 
 // Whether a circle fits with its center in the square that reaches `half` to each side of `p`. It

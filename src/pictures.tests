@@ -1,6 +1,6 @@
 import codec
 import ./geometry { Polygon, area, perimeter, point }
-import ./samples { Sample }
+import ./samples { Sample, covers }
 
 const flag = """
   color red #ff0000
@@ -27,21 +27,32 @@ data Drawn { fill: Text, outline: Polygon }
 
 // Reads back the clay in a picture, in the order that it's painted.
 fn read_back(svg: Str) -> List<Drawn> {
-  var drawn = List<Drawn>()
-  for line in svg.lines() {
-    if not line.starts_with("<path d='m") { continue }
-    parts = line.split('\'').list()
-    numbers = parts[1].trim_chars(ascii_set("mz")).words().map(n => n.to_int() else panic("{n}"))
-    var corner = point(0.0, 0.0), outline = Polygon()
+  svg.lines().filter(line => line.starts_with("<path d='")).flat_map(line => {
+    outlines_in(attribute(line, "d"))
+      .map(outline => Drawn { fill: attribute(line, "fill"), outline })
+  })
+}
+
+fn attribute(line: Str, name: Str) -> Text {
+  (line.cut_text(" {name}='").1 else panic("it has {name}")).cut('\'').0
+}
+
+// As in a viewer, an outline that starts with `m` is placed relative to the start of the last.
+fn outlines_in(path: Str) -> List<Polygon> {
+  var outlines = List<Polygon>()
+  for part in path.trim_suffix("z").split('z') {
+    numbers = part[1..].words().map(n => n.to_int() else panic("{n}"))
+    start = if part[0] == 'm' and outlines.last() is some(last) { last[0] } else { point(0.0, 0.0) }
+    var corner = start, outline = Polygon()
     for move in numbers.chunks(2) {
       corner += point(F64(move[0]), -F64(move[1]))
       outline.push(corner)
     }
 
-    drawn.push(Drawn { fill: parts[3], outline })
+    outlines.push(outline)
   }
 
-  drawn
+  outlines
 }
 
 test "the slice is drawn the right way up, with each color's share of the clay" {
@@ -183,4 +194,40 @@ test "a caption is cut at the edge of its card, in any alphabet" {
   (letter, room) = each(("e", 48), ("é", 48), ("花", 24))
   expect text_rows(letter.repeat(room), 0, 2).text().contains(">{letter.repeat(room)}<")
   expect text_rows(letter.repeat(room + 1), 0, 2).text().contains(">{letter.repeat(room)}…<")
+}
+
+// A path in a picture, which may have several outlines.
+data Layer { rgb: List<u8>, outlines: List<Polygon> }
+
+fn layers(svg: Str) -> List<Layer> {
+  svg.lines().filter(line => line.starts_with("<path ") and line.contains(" d='")).map(line => {
+    rgb = codec.from_hex(attribute(line, "fill")[1..]) else panic("a fill is in hex")
+    Layer { rgb, outlines: outlines_in(attribute(line, "d")) }
+  })
+}
+
+// Points that are spread evenly over a square of this size, with no two in line.
+fn spread(center: Point, size: F64) -> List<Point> {
+  List.filled_by(89, at => center + point(F64(at - 44), F64(at * 55 % 89 - 44)).scale(size / 89.0))
+}
+
+// Returns a pixel's color as a viewer smooths it: each layer is blended in by how much of the pixel
+// it covers. So what's under two layers shows along the line where they meet.
+fn pixel(picture: [Layer], center: Point) -> [F64; 3] {
+  spots = spread(center, F64(subpixels))
+  var rgb = [0.0; 3]
+  for layer in picture {
+    covered = spots.count(spot => layer.outlines.any(outline => covers(outline, spot)))
+    for at, edit channel in rgb {
+      channel += (F64(layer.rgb[at]) - channel) * F64(covered) / F64(spots.size)
+    }
+  }
+
+  rgb
+}
+
+test "a seam between white pieces is white, whatever else is in the bundle" {
+  steps = "dot = rod red 2mm\na = rod white 5mm\ncut a into 2\na = ring dot, 2 a\nkeep 1mm of a"
+  picture = layers(slice(plan.make(samples.palette + steps)))
+  expect pixel(picture, point(0.0, -2000.0)) == [255.0; 3]
 }

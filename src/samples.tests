@@ -1,9 +1,22 @@
-// Generated recipes for the other modules' tests. Every one of them is valid.
+// Helpers and generated recipes for the other modules' tests. Every one of the recipes is valid.
+import ./geometry { Point, next_corner }
 import ./section { Allowance }
 
 pub const palette = "color red #ff0000\ncolor white #ffffff\ncolor blue #0000ff\n"
 
 pub const plenty = Allowance { corners: 20_000_000 }
+
+pub fn covers(outline: [Point], p: Point) -> Bool {
+  var is_inside = false
+  for at, a in outline {
+    b = next_corner(outline, at)
+    if (a.y > p.y) != (b.y > p.y) and p.x < a.x + (b.x - a.x) * (p.y - a.y) / (b.y - a.y) {
+      is_inside = not is_inside
+    }
+  }
+
+  is_inside
+}
 
 type Hue = red | white | blue
 type Outline = round | square | triangle | hexagon | petal | leaf
