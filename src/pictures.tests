@@ -1,6 +1,6 @@
 import codec
 import ./geometry { Polygon, area, perimeter, point }
-import ./samples { Sample, covers }
+import ./samples { Hue, Layout, Sample, covers }
 
 const flag = """
   color red #ff0000
@@ -230,4 +230,53 @@ test "a seam between white pieces is white, whatever else is in the bundle" {
   steps = "dot = rod red 2mm\na = rod white 5mm\ncut a into 2\na = ring dot, 2 a\nkeep 1mm of a"
   picture = layers(slice(plan.make(samples.palette + steps)))
   expect pixel(picture, point(0.0, -2000.0)) == [255.0; 3]
+}
+
+type Millimeters = Int where 5 <= it <= 9
+data Joining { layout: Layout, packing: Hue, wrap: Hue? }
+
+// Four plain rods in a bundle of bundles. Half circles lie flat against each other even if packed.
+data Patchwork { rods: [(Hue, Millimeters); 4], are_halves: Bool, inner: Joining, outer: Joining }
+
+fn Joining.lines(self, name: Str, pieces: Str) -> Text {
+  wrap: Text = if @wrap is some(hue) { "wrap {name} in {hue.name} 2mm\n" } else { "" }
+  if @layout is :packed {
+    return "{name} = ring {pieces} packed with {@packing.name}\n{wrap}"
+  }
+
+  "{name} = {@layout.name} {pieces}\n{wrap}"
+}
+
+fn Patchwork.recipe(self) -> Text {
+  var text = copy samples.palette
+  for at, (hue, diameter) in @rods {
+    text.add("a{at} = rod {hue.name} {diameter}mm\n")
+    if @are_halves { text.add("press a{at} into wedge 2\n") }
+  }
+
+  "{text}{@inner.lines("b", "a0, a1")}{@outer.lines("c", "a2, b, a3")}keep 1mm of c"
+}
+
+test "wherever the clay is one color, so is the picture" (patchwork: Patchwork) {
+  planned = plan.make(patchwork.recipe())
+  (picture, clay) = (layers(slice(planned)), regions(planned.slice()))
+  box = bounds(planned.slice().outline)
+  (center, scale) = ((box.low + box.high).scale(0.5), 10_000.0 / box.longer_side())
+  for region in clay {
+    for at, corner in region.outline {
+      // This is the middle of a seam, if the edge is a long one with the same color all around.
+      end = geometry.next_corner(region.outline, at)
+      if (end - corner).length() * scale < 500.0 { continue }
+      middle = corner.mix(end, 0.5)
+      var paints = spread(middle, 3.0 * F64(subpixels) / scale)
+        .map(spot => clay.last_where(part => covers(part.outline, spot))?.paint)
+      paints.dedup()
+      [some(paint)] = paints else continue
+
+      // Rounding the corners can open a seam by a fifteenth of a pixel.
+      for channel, shown in pixel(picture, (middle - center).scale(scale)) {
+        expect shown.is_near(F64(planned.recipe.colors[paint.first].rgb[channel]), 25.0)
+      }
+    }
+  }
 }

@@ -18,14 +18,14 @@ pub fn covers(outline: [Point], p: Point) -> Bool {
   is_inside
 }
 
-type Hue = red | white | blue
+pub type Hue = red | white | blue
 type Outline = round | square | triangle | hexagon | petal | leaf
 type Few = Int where 2 <= it <= 4
 type Degrees = Int where 0 <= it < 360
 type Order = Int where 1 <= it <= 300
 type Ends = Int where 0 <= it <= 40
 type Hundredths = Int where 1 <= it <= 99
-type Layout = row | stack | ring | packed
+pub type Layout = row | stack | ring | packed
 
 type Move =
   | wrap(Hue)
