@@ -20,6 +20,6 @@
 - A spare piece is as long as the first piece that's used from the same cut.
 - A cane that never goes into the one that's kept is a mistake, since it has no length to work back from. So are a stretch that doesn't narrow a cane, and a bundle of one piece.
 - A circle is drawn with 96 sides, so a round rod's amount is 0.04% generous. Each amount is rounded up to a whole unit, and the size of its ball or sheet up to 0.1 mm.
-- Each picture has its own scale, and gives its size. A stretch is drawn inside a dashed line for the size that it was.
+- Each picture has its own scale, and gives its size. A stretch is drawn inside a dashed line for the size that it was. No seam is drawn between pieces of one color. A wrap or packing that's far thinner than a pixel can still show as a faint line.
 - A run replaces its pictures in the folder, and removes the higher-numbered stages that a longer recipe left there. It refuses to replace or remove the recipe itself.
 - These limits keep the arithmetic and memory sound, and a recipe that's past one is refused at that line: sizes from 0.01 mm to 10 m, lengths up to 1 km, a cubic kilometer of clay in all, counts up to 1,000, wedges from a half to a 360th of a circle, no piece under a billionth of its bundle, and 20 million corners in all the stages' drawings together.

@@ -8,9 +8,8 @@ import ./warp { Rim, Warp }
 
 fn total_area(pieces: [Section]) -> F64 { pieces.map(piece => piece.area()).sum() }
 
-// The pieces cover the whole outline. Its own paint only hides the seams between them.
 fn squeezed(outline: [Point], take pieces: List<Section>) -> Section {
-  Section { outline, paint: pieces[0].paint, inside: pieces }
+  Section { outline, paint: none, inside: pieces }
 }
 
 // Returns the height of the rectangle that has this piece's area and proportions.

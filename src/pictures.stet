@@ -134,21 +134,53 @@ fn in_pieces(picture: Html, count: Size, step_number: Int) -> Html {
     """
 }
 
-// Draws a cane around the origin, in subpixels. A faint edge sets pale clay off from the card.
+// A faint edge sets pale clay off from the card.
+const edge_fill = "#c9c0b2"
+
+// Draws a cane around the origin, in subpixels.
 fn drawing(cane: Section, colors: [Color]) -> Html {
   view = View.fitting(cane)
   var paths = List<Html>()
-  draw(cane, view, colors, edit paths)
+  draw(tiles(cane, colors), edge_fill, view, colors, edit paths)
   """
-    <path d="{view.path(cane.outline)}" fill="#c9c0b2" stroke="#c9c0b2" stroke-width="{4 * subpixels}" stroke-linejoin="round"/>
+    <path d="{view.path(cane.outline)}" fill="{edge_fill}" stroke="{edge_fill}" stroke-width="{4 * subpixels}" stroke-linejoin="round"/>
     {paths}
     """
 }
 
-fn draw(part: Section, view: View, colors: [Color], edit paths: List<Html>) {
-  paths.push("<path d='{view.path(part.outline)}' fill='{fill(part.paint, colors)}'/>\n")
-  for inner in part.inside { draw(inner, view, colors, edit paths) }
+data Tile { fill: Text, region: read Section }
+
+// Returns the outermost regions that have paint of their own.
+fn tiles(part: Section, colors: [Color]) -> List<Tile> {
+  paint = part.paint else return part.inside.flat_map(inner => tiles(inner, colors))
+  [Tile { fill: fill(paint, colors), region: part }]
 }
+
+data Layer { fill: Text, path: Text = "", area: F64 = 0.0 }
+
+// Draws tiles that lie side by side on the fill `under`, and then what's inside each.
+//
+// A viewer smooths each path's edge by itself, so what's under two paths shows where they meet.
+// The tiles of each fill are therefore one path, and the commonest new fill runs under the others.
+fn draw(side_by_side: [Tile], under: Str, view: View, colors: [Color], edit paths: List<Html>) {
+  var by_fill = Map<Text, Layer>()
+  for tile in side_by_side {
+    edit layer = by_fill.get_or_insert(tile.fill, Layer { fill: tile.fill })
+    layer.path.add(view.path(tile.region.outline))
+    layer.area += tile.region.area()
+  }
+
+  if by_fill.swap_remove(under) is some(layer) { paths.push(layer.element()) }
+  var layers = by_fill.values().sorted_by(layer => -layer.area)
+  for at in 1..layers.size { layers[0].path.add(layers[at].path) }
+  for layer in layers { paths.push(layer.element()) }
+  for tile in side_by_side {
+    inside = tile.region.inside.flat_map(part => tiles(part, colors))
+    draw(inside, tile.fill, view, colors, edit paths)
+  }
+}
+
+fn Layer.element(self) -> Html { "<path d='{@path}' fill='{@fill}'/>\n" }
 
 fn fill(paint: Paint, colors: [Color]) -> Text {
   var hex = "#"
@@ -175,15 +207,15 @@ fn View.place(self, p: Point) -> (Int, Int) {
 
 // Each corner but the first is given relative to the one before.
 fn View.path(self, outline: [Point]) -> Text {
-  var last = @place(outline[0])
-  var path = "m{last.0} {last.1}"
+  first = @place(outline[0])
+  var last = first, moves = ""
   for corner in outline[1..] {
     next = @place(corner)
-    if next != last { path.add(" {next.0 - last.0} {next.1 - last.1}") }
+    if next != last { moves.add(" {next.0 - last.0} {next.1 - last.1}") }
     last = next
   }
 
-  path + "z"
+  "M{first.0} {first.1}{if moves.is_empty() { "" } else { "l" }}{moves}z"
 }
 
 fn nearest(x: F64) -> Int {

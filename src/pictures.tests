@@ -1,4 +1,5 @@
 import codec
+import ./gauge
 import ./geometry { Polygon, area, perimeter, point }
 import ./samples { Hue, Layout, Sample, covers }
 
@@ -37,13 +38,11 @@ fn attribute(line: Str, name: Str) -> Text {
   (line.cut_text(" {name}='").1 else panic("it has {name}")).cut('\'').0
 }
 
-// As in a viewer, an outline that starts with `m` is placed relative to the start of the last.
 fn outlines_in(path: Str) -> List<Polygon> {
   var outlines = List<Polygon>()
   for part in path.trim_suffix("z").split('z') {
-    numbers = part[1..].words().map(n => n.to_int() else panic("{n}"))
-    start = if part[0] == 'm' and outlines.last() is some(last) { last[0] } else { point(0.0, 0.0) }
-    var corner = start, outline = Polygon()
+    numbers = part.trim_prefix("M").replace("l", "").words().map(n => n.to_int() else panic("{n}"))
+    var corner = point(0.0, 0.0), outline = Polygon()
     for move in numbers.chunks(2) {
       corner += point(F64(move[0]), -F64(move[1]))
       outline.push(corner)
@@ -57,11 +56,12 @@ fn outlines_in(path: Str) -> List<Polygon> {
 
 test "the slice is drawn the right way up, with each color's share of the clay" {
   planned = plan.make(flag)
-  [whole, red, blue] = read_back(slice(planned)) else panic("there are three paths")
+  [red, _, blue] = read_back(slice(planned)) else panic("the red runs under the blue")
+  whole = edges(slice(planned))[0]
   expect (red.fill, blue.fill) == ("#ff0000", "#0000ff")
   expect bounds(red.outline).high.y == 5000.0 and bounds(blue.outline).high.y == -3000.0
-  expect (area(red.outline) / area(whole.outline)).is_near(0.8, 0.001)
-  expect (area(blue.outline) / area(whole.outline)).is_near(0.2, 0.001)
+  expect (area(red.outline) / area(whole)).is_near(0.8, 0.001)
+  expect (area(blue.outline) / area(whole)).is_near(0.2, 0.001)
 }
 
 // Returns how much of a fill is the samples' red, white and blue.
@@ -82,20 +82,48 @@ fn expect_shows(svg: Str, cane: Section) {
   (wide, high) = ("{box.width().round_to(2)} mm", "{box.height().round_to(2)} mm")
   expect svg.contains(if wide == high { ">{wide}<" } else { ">{wide} × {high}<" })
 
-  (center, scale) = ((box.low + box.high).scale(0.5), 10_000.0 / box.longer_side())
-  (drawn, expected) = (read_back(svg), regions(cane))
-  expect drawn.size == expected.size
+  center = (box.low + box.high).scale(0.5)
+  var placed = copy cane, drawn = read_back(svg).reversed()
+  placed.shift(center.scale(-1.0))
+  placed.stretch(10_000.0)
+  expect_drawn_next([placed], edit drawn)
+  expect drawn.is_empty()
 
   // The faint edge, and a stretch's dashed line, follow the cane's own outline.
-  edge = (svg.cut_text("<path d='").1 else "").cut('\'').0
-  expect svg.count("<path d=\"{edge}\"") == svg.count("<path d=\"")
-  for at, region in expected {
-    expect traces(drawn[at].outline, region.outline.map(p => (p - center).scale(scale)))
-    var shares = [0.0; 3]
-    shares[region.paint.first] += 1.0 - region.paint.mix
-    shares[region.paint.second] += region.paint.mix
-    for color, share in drawn[at].shares() { expect share.is_near(shares[color], 1.0 / 255.0) }
+  expect not edges(svg).is_empty() and edges(svg).all(edge => traces(edge, placed.outline))
+}
+
+fn edges(svg: Str) -> List<Polygon> {
+  svg.split_text("<path d=\"").list()[1..].flat_map(rest => outlines_in(rest.cut('"').0))
+}
+
+// Pieces that lie side by side are drawn in any order, and then what's inside each one. A piece may
+// get another color first, but its own comes last. `drawn` has the next outline at its end.
+fn expect_drawn_next(parts: [Section], edit drawn: List<Drawn>) {
+  pieces = without_bundles(parts)
+  var waiting = List.filled_by(pieces.size, at => at)
+  while not waiting.is_empty() {
+    next = drawn.pop() else panic("every piece is drawn")
+    traced = waiting.filter(at => traces(next.outline, pieces[at].outline))
+    expect not traced.is_empty()
+    if traced.first_where(at => next.has(pieces[at].paint)) is some(done) {
+      waiting.retain(at => at != done)
+    }
   }
+
+  for piece in pieces { expect_drawn_next(piece.inside, edit drawn) }
+}
+
+fn without_bundles(parts: [Section]) -> List<Section> {
+  parts.flat_map(part => if part.paint is none { without_bundles(part.inside) } else { [part] })
+}
+
+fn Drawn.has(self, wanted: Paint?) -> Bool {
+  paint = wanted else return false
+  var shares = [0.0; 3]
+  shares[paint.first] += 1.0 - paint.mix
+  shares[paint.second] += paint.mix
+  every color, share in @shares() { share.is_near(shares[color], 1.0 / 255.0) }
 }
 
 // Whether the drawn corners are the exact ones, in order and to the nearest subpixel. Corners that
@@ -122,7 +150,7 @@ test "each picture shows its own stage's cane, and gives its size" (sample: Samp
 test "every piece of the largest ring is drawn" {
   steps = "a = rod red 1mm\ncut a into 1000\na = ring 1000 a\nkeep 1mm of a"
   planned = plan.make(samples.palette + steps)
-  expect read_back(slice(planned)).size == 1001
+  expect read_back(slice(planned)).size == 1000
   expect_shows(slice(planned), planned.slice())
 }
 
@@ -197,12 +225,12 @@ test "a caption is cut at the edge of its card, in any alphabet" {
 }
 
 // A path in a picture, which may have several outlines.
-data Layer { rgb: List<u8>, outlines: List<Polygon> }
+data Coat { rgb: List<u8>, outlines: List<Polygon> }
 
-fn layers(svg: Str) -> List<Layer> {
+fn coats(svg: Str) -> List<Coat> {
   svg.lines().filter(line => line.starts_with("<path ") and line.contains(" d='")).map(line => {
     rgb = codec.from_hex(attribute(line, "fill")[1..]) else panic("a fill is in hex")
-    Layer { rgb, outlines: outlines_in(attribute(line, "d")) }
+    Coat { rgb, outlines: outlines_in(attribute(line, "d")) }
   })
 }
 
@@ -211,15 +239,15 @@ fn spread(center: Point, size: F64) -> List<Point> {
   List.filled_by(89, at => center + point(F64(at - 44), F64(at * 55 % 89 - 44)).scale(size / 89.0))
 }
 
-// Returns a pixel's color as a viewer smooths it: each layer is blended in by how much of the pixel
-// it covers. So what's under two layers shows along the line where they meet.
-fn pixel(picture: [Layer], center: Point) -> [F64; 3] {
+// Returns a pixel's color as a viewer smooths it: each coat is blended in by how much of the pixel
+// it covers. So what's under two coats shows along the line where they meet.
+fn pixel(picture: [Coat], center: Point) -> [F64; 3] {
   spots = spread(center, F64(subpixels))
   var rgb = [0.0; 3]
-  for layer in picture {
-    covered = spots.count(spot => layer.outlines.any(outline => covers(outline, spot)))
+  for coat in picture {
+    covered = spots.count(spot => coat.outlines.any(outline => covers(outline, spot)))
     for at, edit channel in rgb {
-      channel += (F64(layer.rgb[at]) - channel) * F64(covered) / F64(spots.size)
+      channel += (F64(coat.rgb[at]) - channel) * F64(covered) / F64(spots.size)
     }
   }
 
@@ -228,7 +256,7 @@ fn pixel(picture: [Layer], center: Point) -> [F64; 3] {
 
 test "a seam between white pieces is white, whatever else is in the bundle" {
   steps = "dot = rod red 2mm\na = rod white 5mm\ncut a into 2\na = ring dot, 2 a\nkeep 1mm of a"
-  picture = layers(slice(plan.make(samples.palette + steps)))
+  picture = coats(slice(plan.make(samples.palette + steps)))
   expect pixel(picture, point(0.0, -2000.0)) == [255.0; 3]
 }
 
@@ -259,7 +287,7 @@ fn Patchwork.recipe(self) -> Text {
 
 test "wherever the clay is one color, so is the picture" (patchwork: Patchwork) {
   planned = plan.make(patchwork.recipe())
-  (picture, clay) = (layers(slice(planned)), regions(planned.slice()))
+  (picture, clay) = (coats(slice(planned)), regions(planned.slice()))
   box = bounds(planned.slice().outline)
   (center, scale) = ((box.low + box.high).scale(0.5), 10_000.0 / box.longer_side())
   for region in clay {
@@ -273,10 +301,33 @@ test "wherever the clay is one color, so is the picture" (patchwork: Patchwork) 
       paints.dedup()
       [some(paint)] = paints else continue
 
+      // Where a piece touches the rim of its packing, that's too thin for those points to find.
+      others = clay.filter(part => part.paint is not none and part.paint != paint)
+      reach = 1.5 * F64(subpixels) / scale
+      if others.any(part => gauge.gap([middle], part.outline) < reach) { continue }
+
       // Rounding the corners can open a seam by a fifteenth of a pixel.
       for channel, shown in pixel(picture, (middle - center).scale(scale)) {
         expect shown.is_near(F64(planned.recipe.colors[paint.first].rgb[channel]), 25.0)
       }
     }
   }
+}
+
+test "stripes that are finer than a pixel mix, and take no tint from what's around them" {
+  steps = """
+    speck = rod blue 0.1mm
+    a = rod red 1mm
+    b = rod white 1mm
+    cut a into 600
+    cut b into 600
+    c = row a, b 600 times
+    c = row speck, c
+    press c into square
+    wrap c in {each("blue", "red")} 1mm
+    keep 1mm of c
+    """
+  picture = coats(slice(plan.make(samples.palette + steps)))
+  [red, green, blue] = pixel(picture, point(0.0, 0.0))
+  expect red == 255.0 and green == blue and green.is_near(128.0, 25.0)
 }

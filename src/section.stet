@@ -24,7 +24,7 @@ pub type Form = solid | sheet
 // it bare. That of a whole cane has a convex outline, with its centroid at the origin.
 pub data Section {
   outline: Polygon,
-  paint: Paint,
+  paint: Paint?,  // A squeezed bundle has none, since its pieces cover all of it.
   detail: Detail? = none,
   inside: List<Section> = [],
 }
@@ -57,7 +57,7 @@ pub fn Section.width(self) -> F64 { bounds(@outline).longer_side() }
 pub fn Section.bare_area(self) -> F64 { @area() - @inside.map(part => part.area()).sum() }
 
 pub fn Section.area_of(self, color: ColorId) -> F64 {
-  var total = @bare_area() * @paint.share_of(color)
+  var total = if @paint is some(paint) { @bare_area() * paint.share_of(color) } else { 0.0 }
   for part in @inside { total += part.area_of(color) }
   total
 }
