@@ -1,5 +1,6 @@
 import tasks
-import ./geometry { centroid }
+import ./geometry { Point, centroid, direction, point, rotated }
+import ./samples { Layout }
 import ./shapes { Shape }
 
 const start = "color red #ff0000\ncolor white #ffffff\na = rod red 10mm\n"
@@ -34,6 +35,51 @@ test "a piece is flipped, and then turned clockwise" {
   ] {
     red = centroid(stages_of("{pair} {placing}")[3].section.inside[0].outline)
     expect red.x.is_near(4.43 * F64(x), 0.01) and red.y.is_near(4.43 * F64(y), 0.01)
+  }
+}
+
+type Quarters = Int where 0 <= it <= 3
+data Placing { is_flipped: Bool, quarters: Quarters }
+
+fn Placing.of(self, cane: Str) -> Text {
+  "{cane}{if @is_flipped { " flipped" } else { "" }} turned {90 * @quarters}"
+}
+
+// Whether an arrow is within 45 degrees of `heading`, once that's turned clockwise.
+fn points(arrow: Point, heading: Point, quarters: Int) -> Bool {
+  arrow.dot(rotated(heading, direction(-F64(90 * quarters).to_radians()))) > 0.71 * arrow.length()
+}
+
+test "each piece of a bundle is in its place, and faces as it's told" (
+  layout: Layout,
+  placings: [Placing; 5],
+) {
+  // Each piece has a left rod and a right one, above a third.
+  var text = copy samples.palette
+  for at in 0..5 {
+    text.add("left = rod red 5mm\nright = rod white 5mm\nbase = rod blue 7mm\n")
+    text.add("top = row left, right\np{at} = stack top, base\n")
+  }
+
+  named = List.filled_by(5, at => placings[at].of("p{at}"))
+  around = "ring {named[..4].join(", ")} around {named[4]}"
+  bundle: Text = match layout {
+    :row | :stack => "{layout.name} {named.join(", ")}"
+    :ring => around
+    :packed => "{around} packed with red"
+  }
+
+  made = follow(recipe.parse("{text}b = {bundle}\nkeep 1mm of b"))[25].section
+  for at, piece in made.inside {
+    (top, base) = (piece.inside[0], piece.inside[1])
+    expect base.detail?.step == 5 * at + 2
+
+    // A ring's four pieces are a quarter turn apart, and its middle is upright.
+    slot = if layout is :ring | :packed { at % 4 } else { 0 }
+    quarters = placings[at].quarters + slot
+    rightward = centroid(top.inside[1].outline) - centroid(top.inside[0].outline)
+    expect points(rightward, point(if placings[at].is_flipped { -1.0 } else { 1.0 }, 0.0), quarters)
+    expect points(centroid(top.outline) - centroid(base.outline), point(0.0, 1.0), quarters)
   }
 }
 
