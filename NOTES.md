@@ -3,7 +3,9 @@
 ## Open questions about the spec
 - **How large is a unit of clay?** The spec doesn't say. It's one cubic millimeter, so that rounding to whole units never shows in a pattern.
 - **Which steps ruin the ends?** Only stretching does. Pressing keeps a cane's area, and so its length.
-- **What is "too thin"?** A rod or a wrap is a detail, and it's too thin when its thinnest copy is thinner than the recipe's `finest`. A wrap is judged at its thinnest spot, however short that is, since the line that it draws would break there. Should a very short pinch be let off? A rod is judged as a whole, since any tip tapers to nothing.
+- **What is "too thin"?** A rod or a wrap is a detail, and it's too thin when its thinnest copy is thinner than the recipe's `finest`. A wrap is judged at its thinnest spot, however short that is, since the line that it draws would break there. Should a very short pinch be let off? In random recipes, a wrap's thinnest spot is typically 0.6 of its average, and one time in ten under 0.35.
+- **Should a rod's tips count against it?** A rod is judged as a whole, since any tip tapers to nothing. A triangle or a wedge reads about a third thinner than the largest circle that fits inside it, and a rod with a long tail can read an eighth of that. Going by the circle alone would give fewer warnings, and later ones.
+- **Which names are allowed?** A name is a letter of any alphabet, and then letters, digits, `-` and `_`. Combining marks are refused, and so are most words in Hindi or Thai. Should they be let in?
 
 ## Rules that must always hold
 1. Pressing, stretching or squeezing a cane never changes a color's share of its cross section.
@@ -21,5 +23,5 @@
 - A cane that never goes into the one that's kept is a mistake, since it has no length to work back from. So are a stretch that doesn't narrow a cane, and a bundle of one piece.
 - A circle is drawn with 96 sides, so a round rod's amount is 0.04% generous. Each amount is rounded up to a whole unit, and the size of its ball or sheet up to 0.1 mm.
 - Each picture has its own scale, and gives its size. A stretch is drawn inside a dashed line for the size that it was. No seam is drawn between pieces of one color. A wrap or packing that's far thinner than a pixel can still show as a faint line.
-- A run replaces its pictures in the folder, and removes the higher-numbered stages that a longer recipe left there. It refuses to replace or remove the recipe itself.
+- A run replaces its pictures in the folder, and removes the higher-numbered stages that a longer recipe left there. It refuses to replace or remove the recipe itself. If it stops for that, or can't write, the folder may hold pictures of two recipes, and no worksheet is printed.
 - These limits keep the arithmetic and memory sound, and a recipe that's past one is refused at that line: sizes from 0.01 mm to 10 m, lengths up to 1 km, a cubic kilometer of clay in all, counts up to 1,000, wedges from a half to a 360th of a circle, no piece under a billionth of its bundle, and 20 million corners in all the stages' drawings together.

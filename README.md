@@ -52,17 +52,17 @@ The proofs are about the plan that the worksheet and the pictures are made from 
 
 1. **Reshaping keeps each color's share.** Only tested, to a millionth, on generated shapes and recipes. So is that a bundle's pieces don't overlap or leave air.
 2. **Every unit is accounted for.**
-   - Proved: each color starts with the units that its steps add, and those equal its units in the cane, the scrap and the leftovers, none of which is negative. With `ends 0mm` there's no scrap.
+   - Proved: each color starts with the units that its steps add, and those equal its units in the cane, the scrap and the leftovers, none of which is negative. With `ends 0mm` there's no scrap. All the colors together are at most a cubic kilometer.
    - Only tested: turning a step's area and length into units, and how many of them go to each of the three. Both are compared with the volumes of cane in generated recipes.
 3. **You never run short.**
    - Proved: the last length is the one that the recipe keeps. A stretch starts with enough for the cane that's taken from it, after losing the recipe's `ends` at each end. A millimeter less would be short, or have under a millionth to spare. Every other step is exactly as long as the pieces that are cut from it.
-   - Only tested: measuring how wide a cane is before a stretch, which is done to a billionth of a millimeter. The proof takes that width as given.
+   - Only tested: measuring how wide a cane is before a stretch, which is done to a billionth of a millimeter. The proof takes that width as given. That each ball and sheet on the worksheet has enough clay is only tested too.
 4. **A thin detail is blamed on the first step.**
    - Proved: each detail that's measured as thinner than the recipe's `finest`, at any stage, gets exactly one warning, which names the first such stage. There are no other warnings.
-   - Only tested: finding every copy of every detail in a cross section, and measuring it. A wrap's thinnest spot is compared with a plain search. So is a rod's thickness, to show that a circle of that size fits inside it. That's an estimate which errs on the thin side, by far for a rod with a long tip or tail.
+   - Only tested: finding every copy of every detail in a cross section, and measuring it. A wrap's thinnest spot is compared with a plain search. A rod's thickness is an estimate that errs on the thin side, and a plain search checks that a circle of that size fits inside it.
 5. **No piece is used twice.**
    - Proved: each step takes just the pieces that it names, from the latest cane of each name. Each piece that's made goes to one later step, or is spare.
    - Only tested: that those pieces are the ones drawn, flipped and turned as the step says.
-6. **The pictures show the cane that the amounts are for.** Only tested, on generated recipes. Each stage's SVG and the slice's are read back, and their corners, colors and sizes compared with that stage's cross section. The units that reach the cane match the slice's colors, apart from rounding to whole units.
+6. **The pictures show the cane that the amounts are for.** Only tested, on generated recipes. Each stage's SVG and the slice's are read back, and their corners, colors and sizes compared with that stage's cross section. The pixels on seams are worked out as a viewer would smooth them. The units that reach the cane match the slice's colors, apart from rounding to whole units.
 
 Reading a recipe, accepting a good one, printing the worksheet and saving the files are only tested. The limits in NOTES.md are checked on every run. How real clay flows is only approximated: it's squeezed evenly toward and away from the middle of each piece.
