@@ -30,6 +30,8 @@ You give sizes across the cane, and only one length: how much to keep.
 | `color pink #ec6f9a` | Names a color, before it's used. |
 | `finest 0.1mm` | Sets the thinnest detail that still shows. This is the default. |
 | `ends 5mm` | Sets how much of each end a stretch ruins, measured before the stretch. This is the default. |
+| `density 1.3` | Sets the grams per ml, from 0.1 to 20. This is the default. |
+| `have 57g of white` | Says what's on the shelf, up to 1000000g. Without it, a color is unlimited. |
 | `a = rod pink 10mm` | Rolls a plain rod. |
 | `a = blend white to pink 10mm` | Rolls a Skinner blend, shaded from the middle out. It's half of each color. |
 | `wrap a in pink 1mm` | Wraps it in a sheet that thick. |
@@ -45,6 +47,10 @@ You give sizes across the cane, and only one length: how much to keep.
 - A bundle's list can have counts, and can repeat: `b = ring 2 a, c flipped 4 times`.
 
 Clay is counted in units of one cubic millimeter. *Scrap* is the ruined ends. *Leftovers* are spare pieces, and the good cane that's over because lengths are rounded up to whole millimeters.
+
+## Weighing
+
+With a `density` or `have` line, the worksheet also gives each amount in grams, rounded up to 0.01 g, and lists what to take from the shelf. These lines go anywhere before `keep`, after the colors that they name. Being short of a color is only a warning.
 
 ## What's proved, and what's tested
 

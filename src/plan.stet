@@ -10,6 +10,7 @@ import ./lengths {
 import ./recipe { Recipe }
 import ./routing { adds_what_is_named, takes_what_is_named, uses_each_piece_once }
 import ./section { ColorId, Section }
+import ./shelf { Weighing }
 import ./words { Mistake }
 
 const microns_per_hundredth = 10
@@ -22,6 +23,7 @@ pub data Plan {
   added: List<List<Size>>,  // For each color, the units that each step but the last adds.
   accounts: List<Account>,  // One for each color.
   warnings: List<Warning>,
+  weighing: Weighing?,  // There is one if the recipe has a shelf.
 }
 
 // All the pieces that are cut from a stage, end to end, in millimeters.
@@ -128,7 +130,8 @@ pub fn make(text: Str) -> Plan {
   accounts = added.map(by_step => ledger.account_for(links, needed, by_step))
   readings = stages.map(stage => readings_of(stage.section))
   warnings = blame.vanishing(readings, parsed.finest.units * microns_per_hundredth)
-  Plan { recipe: parsed, stages, links, lengths: needed, added, accounts, warnings }
+  weighing = parsed.shelf.map(shelf => shelf.weigh_out(added))
+  Plan { recipe: parsed, stages, links, lengths: needed, added, accounts, warnings, weighing }
 }
 
 pub fn Plan.slice(self) -> read Section { @stages[@stages.size - 1].section }

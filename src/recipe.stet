@@ -2,6 +2,7 @@
 import codec
 import ./section { ColorId }
 import ./shapes { Shape }
+import ./shelf { Density, Grams, GramsPerMl, Shelf, Stock }
 import ./words { Mistake, Width, Words }
 
 const most_pieces = 1000
@@ -40,6 +41,11 @@ pub data Recipe {
   finest: Width,      // A detail that's thinner than this vanishes.
   ends: Size,         // Stretching ruins this much of each end, in millimeters before the stretch.
   steps: List<Step>,  // The last one, and no other, is a `keep`.
+  shelf: Shelf?,      // Without any line about the shelf, nothing is weighed.
+}
+
+pub fn Recipe.color_names(self, colors: [ColorId]) -> Text {
+  colors.map(color => @colors[color].name).join(", ")
 }
 
 type Draft {
@@ -47,6 +53,8 @@ type Draft {
   finest: Width? = none,
   ends: Size? = none,
   steps: List<Step> = [],
+  shelf: Shelf = Shelf {},
+  has_density: Bool = false,
 }
 
 pub fn parse(text: Str) -> Recipe {
@@ -63,11 +71,13 @@ pub fn parse(text: Str) -> Recipe {
     fail Mistake { line: last_line, message }
   }
 
+  is_weighed = draft.has_density or not draft.shelf.stock.is_empty()
   Recipe {
     colors: draft.colors,
     finest: draft.finest else usual_finest,
     ends: draft.ends else usual_ends,
     steps: draft.steps,
+    shelf: if is_weighed { draft.shelf } else { none },
   }
 }
 
@@ -91,6 +101,10 @@ fn Draft.add(edit self, line: Size, statement: Str) {
   } else if input.accept("ends") {
     if @ends is not none { fail input.mistake("`ends` is already set") }
     @ends = input.length(0)
+  } else if input.accept("density") {
+    @read_density(edit input)
+  } else if input.accept("have") {
+    @read_stock(edit input)
   } else {
     @steps.push(@read_step(edit input, text, none))
   }
@@ -101,6 +115,28 @@ fn Draft.add(edit self, line: Size, statement: Str) {
 fn rgb(word: Str) -> [u8; 3]? {
   [red, green, blue] = try codec.from_hex(try word.strip_prefix("#")) else return none
   [red, green, blue]
+}
+
+fn Draft.read_density(edit self, edit input: Words) {
+  if @has_density { fail input.mistake("`density` is already set") }
+  @has_density = true
+  @shelf.density = input.read("grams per ml from 0.1 to 20, with up to two decimals", word => {
+    Density.of(try GramsPerMl.read(word))
+  })
+}
+
+fn Draft.read_stock(edit self, edit input: Words) {
+  weight = input.read("a weight from 0g to 1000000g, with up to two decimals", word => {
+    Stock.of(try Grams.read(try word.strip_suffix("g")))
+  })
+
+  input.demand("of")
+  color = @read_color(edit input)
+  if @shelf.stock.has(color) {
+    fail input.mistake("{@colors[color].name} already has a `have` line")
+  }
+
+  @shelf.stock[color] = weight
 }
 
 type Verb = rod | blend | wrap | press | stretch | cut | row | stack | ring | keep

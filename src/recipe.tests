@@ -75,4 +75,35 @@ test "a mistake is explained, with its line" {
   }
 }
 
+test "the shelf's lines can go anywhere after their colors" {
+  text = "{palette}have 0g of white\na = rod red 9mm\nhave 1000000g of red\ndensity 0.1"
+  expect parse("{text}\nkeep 1mm of a").shelf
+    == Shelf { density: 0.1, stock: Map.of_pairs([(0, 1_000_000), (1, 0)]) }
+  expect parse("density 1.3\nkeep 1mm of a").shelf == Shelf {}
+}
+
+test "a cane can be named like one of the shelf's lines" {
+  name = each("density", "have")
+  recipe = parse("{palette}{name} = rod red 9mm\nkeep 1mm of {name}")
+  expect recipe.steps[0].name == name and recipe.shelf is none
+}
+
+test "a mistake about the shelf is explained, with its line" {
+  for (text, start) in [
+    ("density 1.3\ndensity 1.3", "4: `density` is already set"),
+    ("density 0.09", "3: expected grams per ml from 0.1 to 20"),
+    ("density 20.01", "3: expected grams per ml"),
+    ("density 1.234", "3: expected grams per ml"),
+    ("have 0g of red\nhave 1g of red", "4: red already has a `have` line"),
+    ("have 1g of blue\ncolor blue #0000ff", "3: blue isn't a color yet"),
+    ("have 57 of red", "3: expected a weight from 0g to 1000000g"),
+    ("have -0.01g of red", "3: expected a weight"),
+    ("have 1000000.01g of red", "3: expected a weight"),
+    ("have 0.001g of red", "3: expected a weight"),
+    ("have 1g red", "3: expected `of`"),
+  ] {
+    expect complaint(palette + text).starts_with(start)
+  }
+}
+
 test "any text is either read or refused" (text: Text) { _ = complaint(text) }

@@ -4,10 +4,15 @@ import unicode
 import ./blame { Warning }
 import ./ledger { Account }
 import ./plan { Plan }
+import ./section { ColorId }
+import ./shelf { Grams, Shelf, Weighing }
 
 pub fn worksheet(plan: Plan) -> Text {
   var text = "{summary(plan)}\n\nClay, in units of 1 cubic mm (1,000 units are 1 ml)\n"
   for line in amounts(plan).lines() { text.add("  {line}\n") }
+  if plan.recipe.shelf is some(shelf) and plan.weighing is some(weighing) {
+    text.add(from_the_shelf(plan, shelf, weighing))
+  }
 
   text.add("\nSteps\n")
   for at, stage in plan.stages {
@@ -19,6 +24,10 @@ pub fn worksheet(plan: Plan) -> Text {
   } else {
     text.add("\nDetails that get thinner than {millimeters(F64(plan.recipe.finest))}\n")
     for warning in plan.warnings { text.add("  {complaint(plan, warning)}\n") }
+  }
+
+  if plan.weighing is some(weighing) and not weighing.short.is_empty() {
+    text.add("\nNot enough clay: {plan.recipe.color_names(weighing.short)}.\n")
   }
 
   text
@@ -67,6 +76,24 @@ fn percent(share: F64) -> Text {
   if share < 0.001 { "under 0.1%" } else { "{(share * 100.0).to_fixed(1)}%" }
 }
 
+fn grams(weight: Grams) -> Text { "{weight.text().with_commas()} g" }
+
+fn from_the_shelf(plan: Plan, shelf: Shelf, weighing: Weighing) -> Text {
+  var text = "\nFrom the shelf, at {shelf.density} g per ml\n"
+  for color, taken in weighing.taken {
+    if taken == 0 { continue }
+    balance: Text = match shelf.stock.get(color) {
+      none => ""
+      some(stock) if taken > stock => " of {grams(stock)}, which is {grams(taken - stock)} short"
+      some(stock) => " of {grams(stock)}, which leaves {grams(stock - taken)}"
+    }
+
+    text.add("  {plan.recipe.colors[color].name}: {grams(taken)}{balance}.\n")
+  }
+
+  text
+}
+
 fn instruction(plan: Plan, at: Size) -> Text {
   (stage, length) = (plan.stages[at], plan.lengths[at])
   size = "{millimeters(stage.section.width())} across and {length} mm long"
@@ -95,8 +122,13 @@ fn additions(plan: Plan, at: Size) -> Text {
   stage = plan.stages[at]
   var colors = stage.additions.map(added => added.color)
   colors.dedup()
-  palette = plan.recipe.colors
-  colors.map(color => "{plan.added[color][at].with_commas()} {palette[color].name}").join(" and ")
+  colors.map(color => amount(plan, color, plan.added[color][at])).join(" and ")
+}
+
+fn amount(plan: Plan, color: ColorId, units: Size) -> Text {
+  counted = "{units.with_commas()} {plan.recipe.colors[color].name}"
+  shelf = plan.recipe.shelf else return counted
+  "{counted} ({grams(shelf.weight_of(units))})"
 }
 
 fn pieces(plan: Plan, at: Size) -> Text {

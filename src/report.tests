@@ -150,3 +150,37 @@ test "each ball and sheet has enough clay, and a tenth less wouldn't" (sample: S
     expect size_in(around) - 0.1 < needed <= size_in(around) + 1e-6
   }
 }
+
+test "the shelf lists what's taken in the order of the colors, and what's short comes last" {
+  sheet = worksheet(plan.make("""
+    {samples.palette}color gold #f6bd3c
+    color unused #123456
+    have 1000g of blue
+    have 0g of white
+    have 10g of red
+    have 0g of unused
+    a = blend white to red 20mm
+    wrap a in blue 1mm
+    wrap a in gold 50mm
+    keep 100mm of a
+    """))
+  expect sheet.contains("""
+
+    From the shelf, at 1.30 g per ml
+      red: 20.43 g of 10.00 g, which is 10.43 g short.
+      white: 20.43 g of 0.00 g, which is 20.43 g short.
+      blue: 8.58 g of 1,000.00 g, which leaves 991.42 g.
+      gold: 1,470.80 g.
+
+    Steps
+    """)
+  expect sheet.contains("Blend 15,714 white (20.43 g) and 15,714 red (20.43 g), and roll")
+  expect sheet.ends_with(" mm.\n\nNot enough clay: red, white.\n")
+}
+
+test "a blend of a color with itself is weighed once" {
+  text = "{samples.palette}density 1\na = blend red to red 1mm\nkeep 10mm of a"
+  sheet = worksheet(plan.make(text))
+  expect sheet.contains("at 1.00 g per ml\n  red: 0.01 g.\n\n")
+  expect sheet.contains("Blend 8 red (0.01 g), and")
+}
