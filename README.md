@@ -31,7 +31,8 @@ You give sizes across the cane, and only one length: how much to keep.
 | `finest 0.1mm` | Sets the thinnest detail that still shows. This is the default. |
 | `ends 5mm` | Sets how much of each end a stretch ruins, measured before the stretch. This is the default. |
 | `density 1.3` | Sets the grams per ml, from 0.1 to 20. This is the default. |
-| `have 57g of white` | Says what's on the shelf, up to 1000000g. Without it, a color is unlimited. |
+| `have 57g of white` | Says what's on the shelf, up to 1000000g. Without it, an unmixed color is unlimited, and there's none of a mixed one. |
+| `mix pink from 3 white, 1 red` | Mixes a color from two or more others, each with 1 to 1,000 parts. An ingredient may be mixed by an earlier line. Pink is still drawn by its `color` line. |
 | `a = rod pink 10mm` | Rolls a plain rod. |
 | `a = blend white to pink 10mm` | Rolls a Skinner blend, shaded from the middle out. It's half of each color. |
 | `wrap a in pink 1mm` | Wraps it in a sheet that thick. |
@@ -48,9 +49,11 @@ You give sizes across the cane, and only one length: how much to keep.
 
 Clay is counted in units of one cubic millimeter. *Scrap* is the ruined ends. *Leftovers* are spare pieces, and the good cane that's over because lengths are rounded up to whole millimeters.
 
-## Weighing
+## Weighing and mixing
 
-With a `density` or `have` line, the worksheet also gives each amount in grams, rounded up to 0.01 g, and lists what to take from the shelf. These lines go anywhere before `keep`, after the colors that they name. Being short of a color is only a warning.
+With a `density`, `have` or `mix` line, the worksheet also gives each amount in grams, rounded up to 0.01 g, and lists what to take from the shelf. These lines go anywhere before `keep`, after the colors that they name. Being short of a color is only a warning.
+
+A mixed color comes from the shelf as far as that goes, and the rest is mixed in one batch. Make the batches in the order printed. Each part is a whole number of hundredths of a gram, so a batch can have a little to spare.
 
 ## What's proved, and what's tested
 

@@ -2,7 +2,7 @@
 import codec
 import ./section { ColorId }
 import ./shapes { Shape }
-import ./shelf { Density, Grams, GramsPerMl, Shelf, Stock }
+import ./shelf { Density, Grams, GramsPerMl, Ingredient, Mix, Shelf, Stock, most_parts }
 import ./words { Mistake, Width, Words }
 
 const most_pieces = 1000
@@ -71,7 +71,7 @@ pub fn parse(text: Str) -> Recipe {
     fail Mistake { line: last_line, message }
   }
 
-  is_weighed = draft.has_density or not draft.shelf.stock.is_empty()
+  is_weighed = draft.has_density or draft.shelf != Shelf {}
   Recipe {
     colors: draft.colors,
     finest: draft.finest else usual_finest,
@@ -105,6 +105,8 @@ fn Draft.add(edit self, line: Size, statement: Str) {
     @read_density(edit input)
   } else if input.accept("have") {
     @read_stock(edit input)
+  } else if input.accept("mix") {
+    @read_mix(edit input)
   } else {
     @steps.push(@read_step(edit input, text, none))
   }
@@ -137,6 +139,43 @@ fn Draft.read_stock(edit self, edit input: Words) {
   }
 
   @shelf.stock[color] = weight
+}
+
+fn Draft.read_mix(edit self, edit input: Words) {
+  color = @read_color(edit input)
+  name = @colors[color].name
+  for earlier in @shelf.mixes {
+    if earlier.color == color { fail input.mistake("{name} already has a `mix` line") }
+    if earlier.ingredients.any(ingredient => ingredient.color == color) {
+      user = @colors[earlier.color].name
+      fail input.mistake("{name} is already an ingredient of {user}, so mix it before that")
+    }
+  }
+
+  input.demand("from")
+  @shelf.mixes.push(Mix { color, ingredients: @read_ingredients(edit input, color) })
+}
+
+fn Draft.read_ingredients(self, edit input: Words, mixed: ColorId) -> List<Ingredient> {
+  var ingredients = List<Ingredient>()
+  loop {
+    parts = input.number(1, most_parts)
+    color = @read_color(edit input)
+    name = @colors[color].name
+    if color == mixed { fail input.mistake("{name} can't be mixed from itself") }
+    if ingredients.any(earlier => earlier.color == color) {
+      fail input.mistake("{name} is in this mix twice")
+    }
+
+    ingredients.push(Ingredient { color, parts })
+    if not input.accept(",") { break }
+  }
+
+  if ingredients.size < 2 {
+    fail input.mistake("a mix needs at least two ingredients, with commas between them")
+  }
+
+  ingredients
 }
 
 type Verb = rod | blend | wrap | press | stretch | cut | row | stack | ring | keep

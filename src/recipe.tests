@@ -83,7 +83,7 @@ test "the shelf's lines can go anywhere after their colors" {
 }
 
 test "a cane can be named like one of the shelf's lines" {
-  name = each("density", "have")
+  name = each("density", "have", "mix")
   recipe = parse("{palette}{name} = rod red 9mm\nkeep 1mm of {name}")
   expect recipe.steps[0].name == name and recipe.shelf is none
 }
@@ -103,6 +103,26 @@ test "a mistake about the shelf is explained, with its line" {
     ("have 1g red", "3: expected `of`"),
   ] {
     expect complaint(palette + text).starts_with(start)
+  }
+}
+
+test "a mistake in a mix is explained, with its line" {
+  colors = "{palette}color pink #ec6f9a\ncolor gold #f6bd3c\n"
+  pink = "mix pink from 1000 white,1 red\n"
+  for (text, start) in [
+    ("{pink}mix pink from 1 red, 1 gold", "6: pink already has a `mix` line"),
+    ("{pink}mix red from 1 white, 1 gold", "6: red is already an ingredient of pink"),
+    ("{pink}mix red from 1 pink, 1 white", "6: red is already an ingredient of pink"),
+    ("{pink}mix gold from 1 red, 1 gold", "6: gold can't be mixed from itself"),
+    ("{pink}mix gold from 1 red, 1 pink, 2 red", "6: red is in this mix twice"),
+    ("{pink}mix gold from 2 red", "6: a mix needs at least two ingredients"),
+    ("{pink}mix gold from 0 red, 1 pink", "6: expected a whole number from 1 to 1000"),
+    ("{pink}mix gold from 1 red, 1001 pink", "6: expected a whole number"),
+    ("{pink}mix gold from red, pink", "6: expected a whole number"),
+    ("{pink}mix gold from 1 red, 1 blue", "6: blue isn't a color yet"),
+    ("{pink}mix blue from 1 red, 1 pink", "6: blue isn't a color yet"),
+  ] {
+    expect complaint(colors + text).starts_with(start)
   }
 }
 

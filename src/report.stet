@@ -5,13 +5,14 @@ import ./blame { Warning }
 import ./ledger { Account }
 import ./plan { Plan }
 import ./section { ColorId }
-import ./shelf { Grams, Shelf, Weighing }
+import ./shelf { Batch, Grams, Shelf, Weighing }
 
 pub fn worksheet(plan: Plan) -> Text {
   var text = "{summary(plan)}\n\nClay, in units of 1 cubic mm (1,000 units are 1 ml)\n"
   for line in amounts(plan).lines() { text.add("  {line}\n") }
   if plan.recipe.shelf is some(shelf) and plan.weighing is some(weighing) {
     text.add(from_the_shelf(plan, shelf, weighing))
+    text.add(mixes(plan, weighing))
   }
 
   text.add("\nSteps\n")
@@ -92,6 +93,21 @@ fn from_the_shelf(plan: Plan, shelf: Shelf, weighing: Weighing) -> Text {
   }
 
   text
+}
+
+fn mixes(plan: Plan, weighing: Weighing) -> Text {
+  batches = weighing.batches.filter(batch => batch.part > 0)
+  if batches.is_empty() { return "" }
+  "\nMixes\n" + batches.map(batch => "  {mixing(plan, batch)}\n").join("")
+}
+
+fn mixing(plan: Plan, batch: Batch) -> Text {
+  palette = plan.recipe.colors
+  weighed = batch.mix.ingredients.map(
+    ingredient => "{grams(batch.part * ingredient.parts)} {palette[ingredient.color].name}"
+  )
+  made = "{grams(batch.part * batch.mix.total_parts())}, with {grams(batch.spare)} to spare"
+  "{palette[batch.mix.color].name}: {weighed.join(" + ")} makes {made}."
 }
 
 fn instruction(plan: Plan, at: Size) -> Text {

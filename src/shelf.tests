@@ -13,3 +13,30 @@ test "a color is short only if it's limited, and more is needed than there is" {
   shelf = Shelf { stock: Map.of_pairs([(3, 0), (0, 1.3), (1, 1.29), (4, 0)]) }
   expect shelf.weigh_out([[1000], [1000], [1000], [1], [0]]).short == [1, 3]
 }
+
+fn mix_of(color: ColorId, ingredients: [(Parts, ColorId)]) -> Mix {
+  Mix { color, ingredients: ingredients.map(((parts, of)) => Ingredient { color: of, parts }) }
+}
+
+test "a mixed color comes from the shelf as far as that goes" {
+  pink = mix_of(2, [(3, 0), (1, 1)])
+  cases: List<(Stock, List<Grams>, Grams)> = [
+    (0, [0.99, 0.33, 0], 0.02),
+    (0.1, [0.9, 0.3, 0.1], 0),
+    (1.29, [0.03, 0.01, 1.29], 0.03),
+    (1.3, [0, 0, 1.3], 0),
+    (9, [0, 0, 1.3], 0),
+  ]
+  for (stock, taken, spare) in cases {
+    shelf = Shelf { stock: Map.of_pairs([(2, stock)]), mixes: [pink] }
+    expect shelf.weigh_out([[0], [0], [1000]])
+      == Weighing { batches: [Batch { mix: pink, part: taken[1], spare }], taken, short: [] }
+  }
+}
+
+test "a batch is enough for the steps and for later batches, with their spare" {
+  shelf = Shelf { mixes: [mix_of(2, [(2, 0), (2, 1)]), mix_of(3, [(1000, 2), (1, 0)])] }
+  weighing = shelf.weigh_out([[0], [0], [1], [1]])
+  expect weighing.batches.map(batch => (batch.part, batch.spare)) == [(2.51, 0.03), (0.01, 10)]
+  expect weighing.taken == [5.03, 5.02, 0, 0]
+}
