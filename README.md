@@ -42,6 +42,7 @@ You give sizes across the cane, and only one length: how much to keep.
 | `b = row a, c` | Squeezes pieces into a block, from left to right. `stack` goes from top to bottom. |
 | `b = ring 6 a` | Squeezes pieces into a circle, clockwise from the top, with their bottoms facing in. Add `around c` for a middle. Then add `packed with pink` to keep their shapes and fill the gaps. |
 | `keep 100mm of b` | Ends the recipe. |
+| `keep most of b` | Ends it with the greatest whole length for which no color is short and no limit is passed. |
 
 - A step uses up the pieces that it names. Its result keeps the name, or you can give a new one, as in `small = stretch a to 3mm`, which you need if `a` has other pieces left.
 - Any piece can be `flipped` left to right, and then `turned` clockwise: `press a flipped turned 90 into leaf`.
@@ -54,6 +55,8 @@ Clay is counted in units of one cubic millimeter. *Scrap* is the ruined ends. *L
 With a `density`, `have` or `mix` line, the worksheet also gives each amount in grams, rounded up to 0.01 g, and lists what to take from the shelf. These lines go anywhere before `keep`, after the colors that they name. Being short of a color is only a warning.
 
 A mixed color comes from the shelf as far as that goes, and the rest is mixed in one batch. Make the batches in the order printed. Each part is a whole number of hundredths of a gram, so a batch can have a little to spare.
+
+`keep most` needs a `have` line for at least one unmixed color that goes into the cane, directly or through a mix, and enough clay for 1 mm. The worksheet ends with the colors that a millimeter more would run short of, unless that would pass a limit.
 
 ## What's proved, and what's tested
 

@@ -67,11 +67,18 @@ fn stage_card(plan: Plan, at: Size) -> Html {
     else => whole
   }
 
-  captioned = card(picture, shown.section, "{at + 1}. {shown.step.text}")
+  captioned = card(picture, shown.section, "{at + 1}. {step_text(plan, at)}")
   lost = plan.warnings.filter(warning => warning.step == at)
   if lost.is_empty() { return captioned }
   names = lost.map(warning => report.detail_name(plan, warning.reading.detail))
   "{captioned}<g fill='#b3261e'>{text_rows("Too thin: {names.join(", ")}", 668, 1)}</g>\n"
+}
+
+// After `keep most`, the pictures are as if the recipe had given the length.
+fn step_text(plan: Plan, at: Size) -> Text {
+  step = plan.stages[at].step
+  if step.action is not :keep(none) { return step.text }
+  step.text.replace("keep most of", "keep {plan.lengths[at]}mm of")
 }
 
 // Each card has its own scale, so it says how large the cane is.

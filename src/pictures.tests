@@ -331,3 +331,11 @@ test "stripes that are finer than a pixel mix, and take no tint from what's arou
   [red, green, blue] = pixel(picture, point(0.0, 0.0))
   expect red == 255.0 and green == blue and green.is_near(128.0, 25.0)
 }
+
+test "the pictures for `keep most` are those for the length that it keeps" {
+  start = "color red #ff0000\nhave 10.22g of red\nmost = rod red 10mm\n{each("", "keep=")}"
+  most = plan.make("{start}keep  most of most flipped")
+  written = plan.make("{start}keep 100mm of most flipped")
+  expect stage(most, 1) == stage(written, 1)
+  expect slice(most) == slice(written) and overview(most) == overview(written)
+}

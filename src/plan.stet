@@ -11,7 +11,7 @@ import ./recipe { Recipe }
 import ./routing { adds_what_is_named, takes_what_is_named, uses_each_piece_once }
 import ./section { ColorId, Section }
 import ./shelf { Weighing }
-import ./words { Mistake }
+import ./words { Mistake, longest }
 
 const microns_per_hundredth = 10
 
@@ -23,8 +23,12 @@ pub data Plan {
   added: List<List<Size>>,  // For each color, the units that each step but the last adds.
   accounts: List<Account>,  // One for each color.
   warnings: List<Warning>,
-  weighing: Weighing?,  // There is one if the recipe has a shelf.
+  weighing: Weighing?,      // There is one if the recipe has a shelf.
+  limiting: List<ColorId>,  // After `keep most`, what a millimeter more would run short of.
 }
+
+// The part of a plan that's the same whatever length is kept.
+data Pattern { recipe: read Recipe, stages: [Stage], links: [Link] }
 
 // All the pieces that are cut from a stage, end to end, in millimeters.
 spec fn cut_from(stage: Stage, needed: [Length]) -> Int {
@@ -55,8 +59,8 @@ pub fn make(text: Str) -> Plan {
   // The maker gets the length that the recipe keeps, and never runs short on the way.
   claim if succeeds {
     result.lengths.size == result.stages.size
-      and result.recipe.steps.last()?.action is some(:keep(order))
-      and result.lengths[result.lengths.size - 1] == order
+      and result.recipe.steps.last()?.action is some(:keep(written))
+      and if written is some(order) { result.lengths[result.lengths.size - 1] == order }
   }
 
   claim if succeeds {
@@ -107,31 +111,95 @@ pub fn make(text: Str) -> Plan {
 
   parsed = recipe.parse(text)
   stages = bench.follow(parsed)
-  :keep(order) = stages[stages.size - 1].step.action else panic("a recipe ends with `keep`")
+  :keep(written) = stages[stages.size - 1].step.action else panic("a recipe ends with `keep`")
   making = stages[..stages.size - 1]
   links = making.map(stage => link_for(stage, parsed.ends))
-  needed = lengths.work_backward(links, order) catch e {
-    message = "this step would need more than a kilometer of cane"
-    fail Mistake { line: stages[e.step].step.line, message }
-  }
-
+  pattern = Pattern { recipe: parsed, stages, links }
+  order: Length = written else pattern.most()
+  (needed, added) = pattern.measure(order)
   prove every at, stage in making {
     is_just_enough(stage, parsed.ends, needed[at], cut_from(stage, needed))
   } by {
     covering_is_enough(links[at], stage, parsed.ends, needed[at], cut_from(stage, needed))
   }
 
-  added = List.filled_by(parsed.colors.size, color => units_by_step(making, color, needed))
-  if not ledger.can_count(added) {
-    message = "this would need more than a cubic kilometer of clay"
-    fail Mistake { line: stages[making.size].step.line, message }
-  }
-
   accounts = added.map(by_step => ledger.account_for(links, needed, by_step))
   readings = stages.map(stage => readings_of(stage.section))
   warnings = blame.vanishing(readings, parsed.finest.units * microns_per_hundredth)
   weighing = parsed.shelf.map(shelf => shelf.weigh_out(added))
-  Plan { recipe: parsed, stages, links, lengths: needed, added, accounts, warnings, weighing }
+  limiting: List<ColorId> = if written is none and pattern.try_keeping(order + 1) is some(short) {
+    short
+  } else {
+    []
+  }
+
+  Plan {
+    recipe: parsed,
+    stages,
+    links,
+    lengths: needed,
+    added,
+    accounts,
+    warnings,
+    weighing,
+    limiting,
+  }
+}
+
+// Returns a plan's `lengths` and `added`. All the limits that depend on the order are checked here.
+fn Pattern.measure(self, order: Length) -> (List<Length>, List<List<Size>>) {
+  needed = lengths.work_backward(@links, order) catch e {
+    message = "this step would need more than a kilometer of cane"
+    fail Mistake { line: @stages[e.step].step.line, message }
+  }
+
+  making = @stages[..@stages.size - 1]
+  added = List.filled_by(@recipe.colors.size, color => units_by_step(making, color, needed))
+  if not ledger.can_count(added) {
+    fail @cannot_keep("this would need more than a cubic kilometer of clay")
+  }
+
+  (needed, added)
+}
+
+fn Pattern.cannot_keep(self, message: Str) -> Mistake {
+  Mistake { line: @stages[@stages.size - 1].step.line, message }
+}
+
+// Returns the colors that would be short if this much were kept.
+fn Pattern.short_at(self, order: Length) -> List<ColorId> {
+  (_, added) = @measure(order)
+  shelf = @recipe.shelf else return []
+  shelf.weigh_out(added).short
+}
+
+// The same, or none if that would pass a limit.
+fn Pattern.try_keeping(self, order: Int) -> List<ColorId>? {
+  @short_at(try Length.of(order)) catch Mistake(_) { none }
+}
+
+fn Pattern.can_keep(self, order: Int) -> Bool { @try_keeping(order) is some([]) }
+
+// Returns the length that `keep most` stands for.
+fn Pattern.most(self) -> Length {
+  colors = @stages.flat_map(stage => stage.additions.map(addition => addition.color))
+  if not (@recipe.shelf is some(shelf) and shelf.can_run_out(colors)) {
+    fail @cannot_keep("`keep most` needs a `have` line for an unmixed color that's in the cane")
+  }
+
+  short = @short_at(1)
+  if not short.is_empty() {
+    fail @cannot_keep("even 1 mm would run short of {@recipe.color_names(short)}")
+  }
+
+  // A longer cane never needs less of anything, so each try rules out half of the lengths.
+  var possible: Length = 1, too_long = longest + 1
+  while too_long - possible > 1 {
+    order = (possible + too_long) / 2
+    if @can_keep(order) { possible = order } else { too_long = order }
+  }
+
+  possible
 }
 
 pub fn Plan.slice(self) -> read Section { @stages[@stages.size - 1].section }

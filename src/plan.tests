@@ -285,3 +285,42 @@ test "the warnings are what a look at every copy of every detail finds" (sample:
   expect plan.warnings.map(w => (w.reading.detail, w.step)).sorted()
     == culprits.map((detail, step) => (detail, step)).sorted()
 }
+
+// Returns the length that `keep most` keeps, and what a millimeter more would run short of.
+fn most_of(lines: Str) -> (Length, Text) {
+  plan = make("{palette}{lines}\nkeep most of a")
+  (plan.lengths[plan.lengths.size - 1], plan.recipe.color_names(plan.limiting))
+}
+
+fn refusal(lines: Str) -> Text {
+  _ = most_of(lines) catch e { return "{e.line}: {e.message}" }
+  "none"
+}
+
+test "`keep most` needs an unmixed color in the cane that can run out" {
+  mixes = "color gold #f6bd3c\nmix blue from 1 gold, 1 white\nmix red from 1 blue, 1 white\n"
+  shelf: Text = each("", "density 1", "have 1g of blue", "{mixes}have 9g of blue\nhave 9g of red")
+  expect refusal("{shelf}\na = rod red 10mm").contains("needs a `have` line")
+  expect most_of("{mixes}have 2.56g of gold\na = rod red 10mm") == (100, "gold")
+}
+
+test "`keep most` is refused only if 1 mm is short or past a limit" {
+  expect most_of("have 0.11g of red\na = rod red 10mm") == (1, "red")
+  expect refusal("have 0g of blue\nhave 0.1g of red\na = rod red 10mm\nwrap a in blue 1mm")
+    == "8: even 1 mm would run short of red, blue"
+  expect refusal("have 0g of red\nends 500000mm\na = rod red 10mm\nstretch a to 5mm")
+    == "7: this step would need more than a kilometer of cane"
+}
+
+test "a millimeter that's past a limit names no color, even if it's short too" {
+  // A kilometer of this rod weighs 102,138.23 g, and each millimeter about 0.1 g.
+  rod = "a = rod red 10mm"
+  expect most_of("have 102138.22g of red\n{rod}") == (999_999, "red")
+  expect most_of("have 102138.23g of red\n{rod}") == (1_000_000, "")
+  expect most_of("have 102138.23g of red\n{rod}\ncut a into 2") == (500_000, "")
+}
+
+test "`keep most` goes on while the weight stays the same" {
+  // Seven units weigh 0.01 g, and make 890.9 mm.
+  expect most_of("have 0.01g of red\na = rod red 0.1mm") == (890, "red")
+}

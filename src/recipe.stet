@@ -24,7 +24,7 @@ pub type Action =
   | row
   | stack
   | ring(core: Portion?, packing: ColorId?)
-  | keep(length: Size)
+  | keep(length: Size?)  // `keep most` has no length.
 
 // A step takes the portions in `takes`, `times` times over, and makes the cane called `name`.
 pub data Step {
@@ -234,7 +234,7 @@ fn Draft.read_action(self, edit input: Words, verb: Verb) -> Action {
       :ring(core, @read_color(edit input))
     }
     :keep => {
-      length = input.length(1)
+      length: Size? = if input.accept("most") { none } else { input.length(1) }
       input.demand("of")
       :keep(length)
     }

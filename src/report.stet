@@ -31,6 +31,10 @@ pub fn worksheet(plan: Plan) -> Text {
     text.add("\nNot enough clay: {plan.recipe.color_names(weighing.short)}.\n")
   }
 
+  if not plan.limiting.is_empty() {
+    text.add("\nA millimeter more would run short of {plan.recipe.color_names(plan.limiting)}.\n")
+  }
+
   text
 }
 

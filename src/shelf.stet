@@ -56,6 +56,18 @@ fn Shelf.make_up(self, mix: Mix, edit taken: List<Grams>) -> Batch {
   Batch { mix, part, spare: part * mix.total_parts() - lacking }
 }
 
+// Whether any unmixed color that goes into these, directly or through mixes, has a `have` line.
+pub fn Shelf.can_run_out(self, colors: [ColorId]) -> Bool {
+  var unmixed = Set.of(colors)
+  for mix in reverse @mixes {
+    if unmixed.swap_remove(mix.color) {
+      for ingredient in mix.ingredients { unmixed.add(ingredient.color) }
+    }
+  }
+
+  unmixed.any(color => @stock.has(color))
+}
+
 fn Shelf.short_colors(self, taken: [Grams]) -> List<ColorId> {
   var short = List<ColorId>()
   for color, weight in taken {
