@@ -1,5 +1,5 @@
 import ./gauge
-import ./samples { Sample, palette }
+import ./samples { Pantry, Sample, palette }
 import ./words { Width }
 
 test "the amounts for a bullseye, as worked by hand" {
@@ -323,4 +323,40 @@ test "a millimeter that's past a limit names no color, even if it's short too" {
 test "`keep most` goes on while the weight stays the same" {
   // Seven units weigh 0.01 g, and make 890.9 mm.
   expect most_of("have 0.01g of red\na = rod red 0.1mm") == (890, "red")
+}
+
+// Returns the colors that are short when a length is written out, or none if that's refused.
+fn short_when_written(sample: Sample, pantry: Pantry, order: Int) -> Text? {
+  plan = make(pantry.recipe(sample, "{order}mm")) catch Mistake(_) { return none }
+  weighing = plan.weighing else panic("the recipe has a density")
+  plan.recipe.color_names(weighing.short)
+}
+
+test "`keep most` is the longest cane that could be written out" (
+  sample: Sample,
+  pantry: Pantry,
+  extra: Order,
+) {
+  most = make(pantry.recipe(sample, "most")) catch e {
+    // Every sample has white, which is never mixed.
+    if e.message.contains("needs a `have` line") {
+      expect pantry.stock[1] is none
+      expect (short_when_written(sample, pantry, extra) else "") == ""
+    } else {
+      expect short_when_written(sample, pantry, 1)
+        == e.message.trim_prefix("even 1 mm would run short of ")
+    }
+
+    return
+  }
+
+  order = most.lengths[most.lengths.size - 1]
+  written = make(pantry.recipe(sample, "{order}mm"))
+  expect most.lengths == written.lengths and most.accounts == written.accounts
+  expect most.weighing == written.weighing and written.limiting == []
+  expect written.weighing is some(weighing) and weighing.short == []
+
+  next = short_when_written(sample, pantry, order + 1)
+  expect next != "" and (next else "") == most.recipe.color_names(most.limiting)
+  expect short_when_written(sample, pantry, order + extra) != ""
 }

@@ -1,4 +1,4 @@
-import ./samples { Sample }
+import ./samples { Pantry, Sample, pantry_colors }
 
 test "a worksheet with every kind of instruction" {
   text = """
@@ -183,4 +183,71 @@ test "a blend of a color with itself is weighed once" {
   sheet = worksheet(plan.make(text))
   expect sheet.contains("at 1.00 g per ml\n  red: 0.01 g.\n\n")
   expect sheet.contains("Blend 8 red (0.01 g), and")
+}
+
+fn hundredths(word: Str) -> Int { number(word.trim_prefix("(").replace(".", "")) }
+
+// Returns the words of each line in the paragraph with this heading.
+fn rows_under(sheet: Str, heading: Str) -> List<List<Text>> {
+  paragraph = sheet.split_text("\n\n").first_where(text => text.starts_with(heading)) else return []
+  paragraph.lines()[1..].map(line => line.words().map(word => Text(word.trim_suffix(":"))))
+}
+
+// This goes by the printed words and the recipe alone, and counts in hundredths of a gram.
+test "a maker who weighs out the worksheet is left with just the spare" (
+  sample: Sample,
+  pantry: Pantry,
+) {
+  sheet = worksheet(plan.make(pantry.recipe(sample, "{sample.order}mm")))
+  recipes = pantry.mixes()
+  var on_table = Map.of(pantry_colors, color => (color, 0))
+  var spare = copy on_table
+  for row in rows_under(sheet, "From the shelf") { on_table[row[0]] = hundredths(row[1]) }
+
+  batches = rows_under(sheet, "Mixes")
+  var short = List<Text>()
+  for at, color in pantry_colors {
+    taken = on_table.get_or_insert(color, 0)
+    if recipes.has(color) {
+      stock = pantry.stock[at] else 0
+      expect if batches.any(row => row[0] == color) { taken == stock } else { taken <= stock }
+    } else if pantry.stock[at] is some(stock) and taken > stock {
+      short.push(color)
+    }
+  }
+
+  warning: Text = if short.is_empty() { "" } else { "{short.join(", ")}.\n" }
+  expect (sheet.cut_text("\n\nNot enough clay: ").1 else "") == warning
+
+  for row in batches {
+    [color, .., "makes", made, "g,", "with", over, "g", "to", "spare."] =
+      row else panic("a batch ends with what it makes")
+    ingredients = recipes.get(color) else panic("only a mixed color has a batch")
+    total_parts = ingredients.sum(((_, parts)) => parts)
+    for at, (name, parts) in ingredients {
+      weight = hundredths(row[1 + 4 * at])
+      expect row[3 + 4 * at] == name and weight * total_parts == hundredths(made) * parts
+      use_up(edit on_table, name, weight)
+    }
+
+    on_table.get_or_insert(color, 0) += hundredths(made)
+    spare[color] = hundredths(over)
+    expect hundredths(over) < total_parts  // So a smaller part wouldn't be enough.
+  }
+
+  for row in rows_under(sheet, "Steps") {
+    for at, word in row {
+      if not word.starts_with("(") { continue }
+      expect hundredths(word) == (number(row[at - 2]) * pantry.density + 999) / 1000
+      use_up(edit on_table, row[at - 1], hundredths(word))
+    }
+  }
+
+  expect on_table == spare
+}
+
+fn use_up(edit on_table: Map<Text, Int>, color: Str, weight: Int) {
+  edit left = on_table.get(color) else panic("{color} is a color")
+  expect 0 < weight <= left
+  left -= weight
 }

@@ -69,3 +69,47 @@ pub fn Sample.recipe(self) -> Text {
   for at, move in @moves { text.add(move.lines("pile{at}") + "\n") }
   "{text}keep {@order}mm of a"
 }
+
+type Density = Int where 10 <= it <= 2000
+type Stock = Int where 0 <= it <= 100_000_000
+type Parts = Int where 1 <= it <= 1000
+
+// The lines about the shelf for a Sample. The density and the stock are in hundredths.
+pub data Pantry { density: Density, stock: [Stock?; 5], parts: [[Parts; 3]?; 3] }
+
+pub const pantry_colors: List<Text> = ["red", "white", "blue", "gold", "ink"]
+
+// Each of these can go into the later ones, and they aren't in the order of the colors.
+const mixes: List<(Text, List<Text>)> = [
+  ("gold", ["ink", "white"]),
+  ("red", ["gold", "white", "ink"]),
+  ("blue", ["red", "gold"]),
+]
+
+// Returns each mixed color, with its ingredients and their parts.
+pub fn Pantry.mixes(self) -> Map<Text, List<(Text, Int)>> {
+  var chosen = Map<Text, List<(Text, Int)>>()
+  for at, (color, ingredients) in mixes {
+    parts = @parts[at] else continue
+    chosen[color] = List.filled_by(ingredients.size, i => (ingredients[i], Int(parts[i])))
+  }
+
+  chosen
+}
+
+fn decimal(hundredths: Int) -> Text { "{hundredths / 100}.{(hundredths % 100).zero_pad(2)}" }
+
+pub fn Pantry.recipe(self, sample: Sample, kept: Str) -> Text {
+  var text = "{sample.recipe().cut_last('\n').0}\ncolor gold #f6bd3c\ncolor ink #27405c\n"
+  text.add("density {decimal(@density)}\n")
+  for at, color in pantry_colors {
+    if @stock[at] is some(stock) { text.add("have {decimal(stock)}g of {color}\n") }
+  }
+
+  for color, ingredients in @mixes() {
+    listed = ingredients.map(((name, parts)) => "{parts} {name}")
+    text.add("mix {color} from {listed.join(", ")}\n")
+  }
+
+  "{text}keep {kept} of a"
+}

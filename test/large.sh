@@ -45,3 +45,26 @@ code=0
 "$PROGRAM" countless.cane countless 2> complaint || code=$?
 test "$code" = 1
 grep -q 'more than a cubic kilometer of clay' complaint
+
+# A little under a cubic kilometer of the densest clay can still be weighed and mixed.
+{
+  printf '%s\nends 499999mm\ndensity 20\n' "$palette"
+  printf 'color pink #ec6f9a\nmix pink from 1000 white, 999 red\nhave 1000000g of red\n'
+  seq 12700 | sed 's/.*/a& = rod pink 10000mm\npress a& into square\nstretch a& to 0.02mm/'
+  echo "b = row $(seq 12700 | sed 's/^/a/' | paste -sd,)"
+  echo 'keep most of b'
+} > heavy.cane
+code=0
+"$PROGRAM" heavy.cane heavy 2> complaint || code=$?
+test "$code" = 1
+grep -q 'even 1 mm would run short of red$' complaint
+
+# Each of these colors is mixed from the one before.
+{
+  printf '%s\ncolor c0 #ff0000\nhave 1000000g of white\n' "$palette"
+  seq 5000 | awk '{ print "color c" $1 " #ff0000\nmix c" $1 " from 1000 c" $1 - 1 ", 1 white" }'
+  printf 'a = rod c5000 100mm\nkeep most of a\n'
+} > chain.cane
+"$PROGRAM" chain.cane chain > worksheet
+test "$(grep -c ' g white makes ' worksheet)" -eq 5000
+grep -q '^A millimeter more would run short of white.$' worksheet
