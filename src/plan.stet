@@ -11,6 +11,7 @@ import ./recipe { Recipe }
 import ./routing { adds_what_is_named, takes_what_is_named, uses_each_piece_once }
 import ./section { ColorId, Section }
 import ./shelf { Weighing }
+import ./weights { are_in_order, is_balanced, meets_each_need, never_runs_out }
 import ./words { Mistake, longest }
 
 const microns_per_hundredth = 10
@@ -28,7 +29,8 @@ pub data Plan {
 }
 
 // The part of a plan that's the same whatever length is kept.
-data Pattern { recipe: read Recipe, stages: [Stage], links: [Link] }
+type Pattern { recipe: read Recipe, stages: [Stage], links: [Link] }
+  claim if @recipe.shelf is some(shelf) { are_in_order(shelf.mixes) }
 
 // All the pieces that are cut from a stage, end to end, in millimeters.
 spec fn cut_from(stage: Stage, needed: [Length]) -> Int {
@@ -107,6 +109,14 @@ pub fn make(text: Str) -> Plan {
       result.stages.map(stage => readings_of(stage.section)),
       result.recipe.finest.units * 10,
     )
+  }
+
+  // What's taken from the recipe's shelf is for the units that the steps add.
+  claim if succeeds and result.recipe.shelf is some(shelf) {
+    result.weighing is some(weighing)
+      and meets_each_need(shelf, result.added, weighing)
+      and is_balanced(shelf, result.added, weighing)
+      and never_runs_out(shelf, result.added, weighing)
   }
 
   parsed = recipe.parse(text)

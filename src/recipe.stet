@@ -3,6 +3,7 @@ import codec
 import ./section { ColorId }
 import ./shapes { Shape }
 import ./shelf { Density, Grams, GramsPerMl, Ingredient, Mix, Shelf, Stock, most_parts }
+import ./weights { are_in_order }
 import ./words { Mistake, Width, Words }
 
 const most_pieces = 1000
@@ -58,8 +59,12 @@ type Draft {
 }
 
 pub fn parse(text: Str) -> Recipe {
+  claim if succeeds and result.shelf is some(stocked) { are_in_order(stocked.mixes) }
+
   var draft = Draft {}, last_line = 1
   for at, line in text.trim_prefix("\u{feff}").lines() {
+    invariant are_in_order(draft.shelf.mixes)
+
     statement = line.cut_text("//").0
     if statement.is_blank() { continue }
     last_line = at + 1
@@ -84,6 +89,8 @@ pub fn parse(text: Str) -> Recipe {
 fn Draft.is_finished(self) -> Bool { @steps.last() is some(step) and step.action is :keep(_) }
 
 fn Draft.add(edit self, line: Size, statement: Str) {
+  claim if are_in_order(old @shelf.mixes) { are_in_order(@shelf.mixes) }
+
   var input = Words(line, statement)
   if @is_finished() { fail input.mistake("nothing can follow `keep`") }
   text = statement.words().list().join(" ")
@@ -142,6 +149,8 @@ fn Draft.read_stock(edit self, edit input: Words) {
 }
 
 fn Draft.read_mix(edit self, edit input: Words) {
+  claim if are_in_order(old @shelf.mixes) { are_in_order(@shelf.mixes) }
+
   color = @read_color(edit input)
   name = @colors[color].name
   for earlier in @shelf.mixes {
@@ -157,6 +166,10 @@ fn Draft.read_mix(edit self, edit input: Words) {
 }
 
 fn Draft.read_ingredients(self, edit input: Words, mixed: ColorId) -> List<Ingredient> {
+  claim if succeeds {
+    every ingredient in result { ingredient.color != mixed }
+  }
+
   var ingredients = List<Ingredient>()
   loop {
     parts = input.number(1, most_parts)

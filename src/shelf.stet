@@ -1,5 +1,11 @@
 // Weighs the clay that a plan's steps add, and works out what to mix and to take from the shelf.
+part proofs/shelf
+
 import ./section { ColorId }
+import ./weights {
+  all_parts, are_in_order, in_steps, is_balanced, is_short, just_makes_up, left_after, made_by,
+  meets_each_need, meets_need, need_of, never_runs_out, parts_of, rounded_weight, used_by,
+}
 
 pub type Grams = Decimal(2)
 pub type Stock = Grams where 0 <= it <= 1_000_000
@@ -33,26 +39,88 @@ pub data Weighing {
 pub fn Mix.total_parts(self) -> Int { @ingredients.sum(ingredient => ingredient.parts) }
 
 pub fn Shelf.weight_of(self, units: Size) -> Grams {
+  claim result.units == rounded_weight(self, units)
+
   hundredths = units.mul_div(@density.units, units_per_ml, :ceiling) else never
   Grams.units(hundredths)
 }
 
 // `added` has, for each color, the units that each step adds.
 pub fn Shelf.weigh_out(self, added: [List<Size>]) -> Weighing {
-  var taken = added.map(by_step => by_step.sum(units => @weight_of(units)))
+  proved require are_in_order(@mixes)
+  claim meets_each_need(self, added, result)
+  claim is_balanced(self, added, result)
+  claim never_runs_out(self, added, result) by { meeting_needs_is_enough(self, added, result) }
+
+  var taken = added.map(by_step => @weight_in_steps(by_step))
   var batches = @mixes.map(mix => Batch { mix, part: 0, spare: 0 })
 
   // Only later mixes use a mixed color, so going backward, its whole need is known in time.
-  for at, mix in reverse @mixes { batches[at] = @make_up(mix, edit taken) }
+  for at, mix in reverse @mixes {
+    invariant taken.size == added.size and batches.size == @mixes.size
+    invariant every index, batch in batches { batch.mix == @mixes[index] and batch.part >= 0 }
+    invariant every index in 0..at { batches[index].part == 0 and batches[index].spare == 0 }
+    invariant every done in at..batches.size { @mixes[done].color < added.size }
+    invariant every color, weight in taken {
+      meets_need(self, batches[at..], color, need_of(self, added[color], batches, color), weight)
+    }
+
+    invariant taken.sum(weight => weight.units)
+      == added.sum(by_step => in_steps(self, by_step)) + batches.sum(batch => batch.spare.units)
+
+    spec before = batches
+    spec needs = taken
+    batches[at] = @make_up(mix, edit taken)
+    prove every color, weight in taken {
+      meets_need(self, batches[at..], color, need_of(self, added[color], batches, color), weight)
+    } by {
+      one_more_batch(self, added[color], before, at, batches[at], color, needs[color], weight)
+    }
+  }
+
   Weighing { batches, taken, short: @short_colors(taken) }
+}
+
+fn Shelf.weight_in_steps(self, by_step: [Size]) -> Grams {
+  claim result.units == in_steps(self, by_step)
+
+  var total: Grams = 0
+  for units in by_step { total += @weight_of(units) }
+  total
 }
 
 // Mixes as much of a color as the shelf lacks, and takes the ingredients in its place.
 fn Shelf.make_up(self, mix: Mix, edit taken: List<Grams>) -> Batch {
+  proved require parts_of(mix, mix.color) == 0
+  claim result.mix == mix and mix.color < taken.size and taken.size == old taken.size
+  claim just_makes_up(self, result, (old taken)[mix.color].units, taken[mix.color])
+  claim every color, weight in taken {
+    if color != mix.color {
+      weight.units == (old taken)[color].units + used_by(result, color)
+    }
+  }
+
+  claim taken.sum(weight => weight.units)
+    == (old taken).sum(weight => weight.units) + result.spare.units
+
   lacking = max(taken[mix.color] - (@stock.get(mix.color) else 0), 0)
   part = lacking.div(mix.total_parts(), :ceiling)
   taken[mix.color] -= lacking
-  for ingredient in mix.ingredients { taken[ingredient.color] += part * ingredient.parts }
+  spec before = taken
+  for at, ingredient in mix.ingredients {
+    spec so_far = Mix { ..mix, ingredients: mix.ingredients[..at] }
+
+    invariant taken.size == before.size
+    invariant every color, weight in taken {
+      weight.units == before[color].units + part.units * parts_of(so_far, color)
+    }
+
+    invariant taken.sum(weight => weight.units)
+      == before.sum(weight => weight.units) + part.units * all_parts(so_far)
+
+    taken[ingredient.color] += part * ingredient.parts
+  }
+
   Batch { mix, part, spare: part * mix.total_parts() - lacking }
 }
 
@@ -69,6 +137,8 @@ pub fn Shelf.can_run_out(self, colors: [ColorId]) -> Bool {
 }
 
 fn Shelf.short_colors(self, taken: [Grams]) -> List<ColorId> {
+  claim every color: ColorId { result.has(color) == is_short(self, taken, color) }
+
   var short = List<ColorId>()
   for color, weight in taken {
     if @stock.get(color) is some(stock) and weight > stock { short.push(color) }

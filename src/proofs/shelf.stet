@@ -1,0 +1,103 @@
+// Why a weighing that meets each need keeps the other rules in weights.stet.
+part of shelf
+
+proof fn one_more_batch(
+  shelf: Shelf,
+  by_step: [Size],
+  before: [Batch],
+  at: Size,
+  new: Batch,
+  color: Int,
+  was: Grams,
+  now: Grams,
+) {
+  require are_in_order(shelf.mixes), at < before.size, before.size == shelf.mixes.size
+  require every index, batch in before { batch.mix == shelf.mixes[index] }
+  require before[at].part == 0, new.mix == shelf.mixes[at]
+  require meets_need(shelf, before[at + 1..], color, need_of(shelf, by_step, before, color), was)
+  require if color == new.mix.color {
+    just_makes_up(shelf, new, was.units, now)
+  } else {
+    now.units == was.units + used_by(new, color)
+  }
+
+  spec after = before.with_item_at(at, new)
+
+  claim meets_need(shelf, after[at..], color, need_of(shelf, by_step, after, color), now)
+
+  prove need_of(shelf, by_step, after, color)
+    == need_of(shelf, by_step, before, color) + used_by(new, color)
+  prove after[at..] == [new] + before[at + 1..]
+  prove every own in at..before.size { used_by(new, before[own].mix.color) == 0 } by {
+    is_not_in_earlier_mix(shelf.mixes, at, own)
+  }
+}
+
+proof fn meeting_needs_is_enough(shelf: Shelf, added: [List<Size>], weighing: Weighing) {
+  require are_in_order(shelf.mixes), meets_each_need(shelf, added, weighing)
+  claim never_runs_out(shelf, added, weighing)
+
+  spec batches = weighing.batches
+  prove every color in 0..added.size, at in 0..batches.size {
+    used_by(batches[at], color) <= left_after(batches[..at], color, weighing.taken[color])
+  } by {
+    lasts_until_batch(shelf, added, weighing, color, at)
+  }
+
+  prove every color, taken in weighing.taken {
+    in_steps(shelf, added[color]) <= left_after(batches, color, taken)
+  } by {
+    lasts_through_steps(shelf, batches, color, need_of(shelf, added[color], batches, color), taken)
+  }
+}
+
+proof fn lasts_until_batch(
+  shelf: Shelf,
+  added: [List<Size>],
+  weighing: Weighing,
+  color: Size,
+  at: Size,
+) {
+  spec batches = weighing.batches
+
+  require are_in_order(shelf.mixes), meets_each_need(shelf, added, weighing)
+  require color < added.size, at < batches.size
+
+  claim used_by(batches[at], color) <= left_after(batches[..at], color, weighing.taken[color])
+
+  spec need = need_of(shelf, added[color], batches, color)
+  prove meets_need(shelf, batches, color, need, weighing.taken[color])
+  prove in_steps(shelf, added[color]) >= 0
+  prove every batch in batches { made_by(batch, color) >= 0 and used_by(batch, color) >= 0 }
+  prove batches[..at].sum(batch => used_by(batch, color)) + used_by(batches[at], color)
+    <= batches.sum(batch => used_by(batch, color))
+  prove batches[..at].sum(batch => made_by(batch, color)) >= 0
+  if batches.find_where(batch => batch.mix.color == color) is some(own) {
+    prove just_makes_up(shelf, batches[own], need, weighing.taken[color])
+    if own < at {
+      prove made_by(batches[own], color) <= batches[..at].sum(batch => made_by(batch, color))
+    } else {
+      prove every earlier in 0..=at { used_by(batches[earlier], color) == 0 } by {
+        is_not_in_earlier_mix(shelf.mixes, earlier, own)
+      }
+
+      prove batches[..at].sum(batch => used_by(batch, color)) == 0
+    }
+  }
+}
+
+proof fn lasts_through_steps(shelf: Shelf, batches: [Batch], color: Int, need: Int, taken: Grams) {
+  require meets_need(shelf, batches, color, need, taken)
+  claim need <= taken.units + batches.sum(batch => made_by(batch, color))
+
+  prove every batch in batches { made_by(batch, color) >= 0 }
+
+  if batches.find_where(batch => batch.mix.color == color) is some(own) {
+    prove made_by(batches[own], color) <= batches.sum(batch => made_by(batch, color))
+  }
+}
+
+proof fn is_not_in_earlier_mix(mixes: [Mix], earlier: Int, own: Int) {
+  require are_in_order(mixes), 0 <= earlier <= own < mixes.size
+  claim parts_of(mixes[earlier], mixes[own].color) == 0
+}

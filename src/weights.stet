@@ -1,0 +1,109 @@
+// What it means for clay to be weighed out properly. The claims in shelf.stet and plan.stet use
+// these terms, and none of this runs. Each Int weight is in hundredths of a gram.
+import ./section { ColorId }
+import ./shelf { Batch, Grams, Mix, Shelf, Weighing }
+
+// A color is mixed at most once, and only goes into later mixes.
+pub spec fn are_in_order(mixes: [Mix]) -> Bool {
+  every at, mix in mixes {
+    (every earlier in 0..at { mixes[earlier].color != mix.color })
+      and every later in at..mixes.size {
+        every ingredient in mix.ingredients { ingredient.color != mixes[later].color }
+      }
+  }
+}
+
+pub spec fn rounded_weight(shelf: Shelf, units: Int) -> Int {
+  (units * shelf.density.units + 999) / 1000
+}
+
+pub spec fn in_steps(shelf: Shelf, by_step: [Size]) -> Int {
+  by_step.sum(units => rounded_weight(shelf, units))
+}
+
+pub spec fn all_parts(mix: Mix) -> Int { mix.ingredients.sum(ingredient => ingredient.parts) }
+
+pub spec fn parts_of(mix: Mix, color: Int) -> Int {
+  claim result >= 0
+
+  mix.ingredients.sum(ingredient => if ingredient.color == color { ingredient.parts } else { 0 })
+}
+
+pub spec fn used_by(batch: Batch, color: Int) -> Int {
+  claim if batch.part >= 0 { result >= 0 }
+
+  batch.part.units * parts_of(batch.mix, color)
+}
+
+pub spec fn made_by(batch: Batch, color: Int) -> Int {
+  if batch.mix.color == color { batch.part.units * all_parts(batch.mix) } else { 0 }
+}
+
+pub spec fn need_of(shelf: Shelf, by_step: [Size], batches: [Batch], color: Int) -> Int {
+  in_steps(shelf, by_step) + batches.sum(batch => used_by(batch, color))
+}
+
+// The shelf gives what it can, and the batch makes the rest. With a smaller part, it wouldn't.
+pub spec fn just_makes_up(shelf: Shelf, batch: Batch, need: Int, taken: Grams) -> Bool {
+  taken.units == min(need, shelf.stock.get(batch.mix.color)?.units else 0)
+    and batch.part >= 0
+    and taken.units + batch.part.units * all_parts(batch.mix) == need + batch.spare.units
+    and 0 <= batch.spare.units < all_parts(batch.mix)
+}
+
+pub spec fn is_short(shelf: Shelf, taken: [Grams], color: ColorId) -> Bool {
+  color < taken.size and shelf.stock.get(color) is some(stock) and taken[color] > stock
+}
+
+// An unmixed color's whole need is taken, a mixed one's is made up, and the short ones are listed.
+pub spec fn meets_each_need(shelf: Shelf, added: [List<Size>], weighing: Weighing) -> Bool {
+  batches = weighing.batches
+  weighing.taken.size == added.size
+    and batches.size == shelf.mixes.size
+    and (every at, batch in batches {
+      batch.mix == shelf.mixes[at] and batch.mix.color < added.size and batch.part >= 0
+    })
+    and (every color: ColorId {
+      weighing.short.has(color) == is_short(shelf, weighing.taken, color)
+    })
+    and every color, taken in weighing.taken {
+      meets_need(shelf, batches, color, need_of(shelf, added[color], batches, color), taken)
+    }
+}
+
+pub spec fn meets_need(
+  shelf: Shelf,
+  batches: [Batch],
+  color: Int,
+  need: Int,
+  taken: Grams,
+) -> Bool {
+  (taken.units == need or any batch in batches { batch.mix.color == color })
+    and every batch in batches {
+      if batch.mix.color == color { just_makes_up(shelf, batch, need, taken) }
+    }
+}
+
+// What's taken from the shelf is the steps' weights plus the mixes' spare.
+pub spec fn is_balanced(shelf: Shelf, added: [List<Size>], weighing: Weighing) -> Bool {
+  weighing.taken.sum(taken => taken.units)
+    == added.sum(by_step => in_steps(shelf, by_step))
+      + weighing.batches.sum(batch => batch.spare.units)
+}
+
+// What's on the table of a color once these batches are made.
+pub spec fn left_after(batches: [Batch], color: Int, taken: Grams) -> Int {
+  taken.units
+    + batches.sum(batch => made_by(batch, color))
+    - batches.sum(batch => used_by(batch, color))
+}
+
+// There's enough on the table for each batch in its turn, and then for all the steps.
+pub spec fn never_runs_out(shelf: Shelf, added: [List<Size>], weighing: Weighing) -> Bool {
+  batches = weighing.batches
+  weighing.taken.size == added.size and every color, taken in weighing.taken {
+    (every at, batch in batches {
+      used_by(batch, color) <= left_after(batches[..at], color, taken)
+    }) and in_steps(shelf, added[color]) <= left_after(batches, color, taken)
+  }
+}
