@@ -67,7 +67,7 @@ The proofs are about the plan that the worksheet and the pictures are made from 
    - Proved: each color starts with the units that its steps add, and those equal its units in the cane, the scrap and the leftovers, none of which is negative. With `ends 0mm` there's no scrap. All the colors together are at most a cubic kilometer.
    - Only tested: turning a step's area and length into units, and how many of them go to each of the three. Both are compared with the volumes of cane in generated recipes.
 3. **You never run short.**
-   - Proved: the last length is the one that the recipe keeps. A stretch starts with enough for the cane that's taken from it, after losing the recipe's `ends` at each end. A millimeter less would be short, or have under a millionth to spare. Every other step is exactly as long as the pieces that are cut from it.
+   - Proved: if the recipe gives a length to keep, the last length is that one. A stretch starts with enough for the cane that's taken from it, after losing the recipe's `ends` at each end. A millimeter less would be short, or have under a millionth to spare. Every other step is exactly as long as the pieces that are cut from it.
    - Only tested: measuring how wide a cane is before a stretch, which is done to a billionth of a millimeter. The proof takes that width as given. That each ball and sheet on the worksheet has enough clay is only tested too.
 4. **A thin detail is blamed on the first step.**
    - Proved: each detail that's measured as thinner than the recipe's `finest`, at any stage, gets exactly one warning, which names the first such stage. There are no other warnings.
@@ -81,5 +81,8 @@ The proofs are about the plan that the worksheet and the pictures are made from 
 8. **Unless you're warned, you can weigh everything out.**
    - Proved: what's taken from the shelf is enough for each batch in its turn, and then for all the steps. A color is listed as short just when more is taken than its `have` line gives. A mixed color comes from the shelf as far as that goes, and its batch has the smallest part that makes the rest.
    - Only tested: printing each ingredient as its number of those parts, which gives a batch its proportions. Generated worksheets are read back and weighed out, line by line.
+9. **`keep most` never needs more than you have, and no longer cane is possible.**
+   - Proved: its plan has no short color. At every greater length, and not just the next, the same calculation finds a color short or passes a limit.
+   - Only tested: that the plan and the pictures are those for writing that length, which colors a millimeter more would run short of, and when `keep most` is refused.
 
 Reading a recipe, accepting a good one, printing the worksheet and saving the files are only tested. The limits in NOTES.md are checked on every run. How real clay flows is only approximated: it's squeezed evenly toward and away from the middle of each piece.

@@ -83,6 +83,13 @@ pub spec fn just_covers(link: Link, length: Int, wanted: Int) -> Bool {
   covers(link, length, wanted) and not covers(link, length - 1, wanted)
 }
 
+// Starting with these lengths would make at least `order` millimeters.
+pub spec fn would_make(links: [Link], lengths: [Length], order: Int) -> Bool {
+  lengths.size == links.size + 1
+    and lengths[links.size] >= order
+    and every at, link in links { covers(link, lengths[at], demand(link, lengths)) }
+}
+
 // Returns the length of each piece that each step starts with.
 pub fn work_backward(links: [Link], order: Length) -> List<Length> {
   require flows_forward(links)
@@ -94,6 +101,13 @@ pub fn work_backward(links: [Link], order: Length) -> List<Length> {
     every at, link in links { just_covers(link, result[at], demand(link, result)) }
   }
 
+  // No other lengths would do with less.
+  claim every other: List<Length> {
+    if would_make(links, other, order) {
+      succeeds and every at, length in result { length <= other[at] }
+    }
+  }
+
   var lengths = List<Length>.filled(links.size + 1, order)
   for at in reverse 0..links.size {
     // A step only feeds later ones, so setting its length never disturbs those that are done.
@@ -101,11 +115,29 @@ pub fn work_backward(links: [Link], order: Length) -> List<Length> {
       just_covers(links[done], lengths[done], demand(links[done], lengths))
     }
 
+    invariant every other: List<Length> {
+      if would_make(links, other, order) {
+        every done in at..lengths.size { lengths[done] <= other[done] }
+      }
+    }
+
     wanted = links[at].total_cut(lengths)
+    prove every other: List<Length> {
+      if would_make(links, other, order) { covers(links[at], other[at], wanted) }
+    } by {
+      shorter_pieces_need_less(links[at], lengths, other)
+    }
+
     lengths[at] = length_for(links[at], wanted) else fail TooLong { step: at }
   }
 
   lengths
+}
+
+proof fn shorter_pieces_need_less(link: Link, shorter: [Length], longer: [Length]) {
+  require link.takers.size > 0
+  require every taker in link.takers { length_at(shorter, taker) <= length_at(longer, taker) }
+  claim demand(link, shorter) <= demand(link, longer)
 }
 
 pub fn Link.total_cut(self, lengths: [Length]) -> Int {
@@ -122,6 +154,9 @@ fn length_for(link: Link, wanted: Int) -> Length? {
   require wanted >= 1
   claim if result is some(length) { just_covers(link, length, wanted) }
   claim if result is none { not covers(link, longest, wanted) }
+  claim every other: Length {
+    if covers(link, other, wanted) { result is some(length) and length <= other }
+  }
 
   middle = try wanted.mul_div(link.gain.from, link.gain.to, :ceiling)
   Length.of(middle + 2 * link.ruined_end)

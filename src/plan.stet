@@ -6,12 +6,13 @@ import ./blame { Reading, Warning, blames_the_first_step }
 import ./ledger { Account, most_units }
 import ./lengths {
   Gain, Length, Link, in_picometers, is_rounded_down, just_covers, length_at, no_gain, squared,
+  would_make,
 }
 import ./recipe { Recipe }
 import ./routing { adds_what_is_named, takes_what_is_named, uses_each_piece_once }
 import ./section { ColorId, Section }
-import ./shelf { Weighing }
-import ./weights { are_in_order, is_balanced, meets_each_need, never_runs_out }
+import ./shelf { Weighing, less_is_never_short }
+import ./weights { adds_no_more, are_in_order, is_balanced, meets_each_need, never_runs_out }
 import ./words { Mistake, longest }
 
 const microns_per_hundredth = 10
@@ -119,6 +120,19 @@ pub fn make(text: Str) -> Plan {
       and never_runs_out(shelf, result.added, weighing)
   }
 
+  // After `keep most`, nothing is short, and any longer cane would be short or past a limit.
+  claim if succeeds and result.recipe.steps.last()?.action is some(:keep(none)) {
+    result.weighing is some(weighing) and weighing.short.is_empty()
+  }
+
+  claim if succeeds and result.recipe.steps.last()?.action is some(:keep(none)) {
+    every longer in result.lengths[result.lengths.size - 1] + 1..=longest {
+      not Pattern { recipe: result.recipe, stages: result.stages, links: result.links }.can_keep(
+        longer
+      )
+    }
+  }
+
   parsed = recipe.parse(text)
   stages = bench.follow(parsed)
   :keep(written) = stages[stages.size - 1].step.action else panic("a recipe ends with `keep`")
@@ -137,6 +151,10 @@ pub fn make(text: Str) -> Plan {
   readings = stages.map(stage => readings_of(stage.section))
   warnings = blame.vanishing(readings, parsed.finest.units * microns_per_hundredth)
   weighing = parsed.shelf.map(shelf => shelf.weigh_out(added))
+  prove if written is none { pattern.can_keep(order) }
+  prove if written is none { pattern.short_at(order).is_empty() }
+  prove if written is none { parsed.shelf is not none }
+  prove if written is none and weighing is some(weighed) { weighed.short.is_empty() }
   limiting: List<ColorId> = if written is none and pattern.try_keeping(order + 1) is some(short) {
     short
   } else {
@@ -192,6 +210,11 @@ fn Pattern.can_keep(self, order: Int) -> Bool { @try_keeping(order) is some([]) 
 
 // Returns the length that `keep most` stands for.
 fn Pattern.most(self) -> Length {
+  claim if succeeds { @recipe.shelf is not none and @can_keep(result) }
+  claim if succeeds {
+    every longer in result + 1..=longest { not @can_keep(longer) }
+  }
+
   colors = @stages.flat_map(stage => stage.additions.map(addition => addition.color))
   if not (@recipe.shelf is some(shelf) and shelf.can_run_out(colors)) {
     fail @cannot_keep("`keep most` needs a `have` line for an unmixed color that's in the cane")
@@ -205,8 +228,15 @@ fn Pattern.most(self) -> Length {
   // A longer cane never needs less of anything, so each try rules out half of the lengths.
   var possible: Length = 1, too_long = longest + 1
   while too_long - possible > 1 {
+    invariant possible < too_long <= longest + 1
+    invariant @can_keep(possible) and (too_long > longest or not @can_keep(too_long))
+
     order = (possible + too_long) / 2
     if @can_keep(order) { possible = order } else { too_long = order }
+  }
+
+  prove every longer in too_long..=longest { not @can_keep(longer) } by {
+    can_keep_less(self, too_long, longer)
   }
 
   possible
@@ -232,12 +262,17 @@ fn units_by_step(stages: [Stage], color: ColorId, needed: [Length]) -> List<Size
 
 // Returns how much of a color a step takes from the packet, rounded up to whole units.
 fn units_added(stage: Stage, color: ColorId, length: Length) -> Size {
+  (area_added(stage, color) * F64(length)).ceil().to_int()
+    else panic("widths and lengths are limited")
+}
+
+fn area_added(stage: Stage, color: ColorId) -> F64 {
   var area = 0.0
   for addition in stage.additions {
     if addition.color == color { area += addition.area }
   }
 
-  (area * F64(length)).ceil().to_int() else panic("widths and lengths are limited")
+  area
 }
 
 fn readings_of(cane: Section) -> List<Reading> {

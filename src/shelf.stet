@@ -3,8 +3,8 @@ part proofs/shelf
 
 import ./section { ColorId }
 import ./weights {
-  all_parts, are_in_order, in_steps, is_balanced, is_short, just_makes_up, left_after, made_by,
-  meets_each_need, meets_need, need_of, never_runs_out, parts_of, rounded_weight, used_by,
+  adds_no_more, all_parts, are_in_order, in_steps, is_balanced, is_short, just_makes_up, left_after,
+  made_by, meets_each_need, meets_need, need_of, never_runs_out, parts_of, rounded_weight, used_by,
 }
 
 pub type Grams = Decimal(2)
@@ -79,6 +79,36 @@ pub fn Shelf.weigh_out(self, added: [List<Size>]) -> Weighing {
   }
 
   Weighing { batches, taken, short: @short_colors(taken) }
+}
+
+// Using less clay never makes a color short, despite the rounding of weights and batches.
+pub proof fn less_is_never_short(
+  shelf: Shelf,
+  less: [List<Size>],
+  light: Weighing,
+  more: [List<Size>],
+  heavy: Weighing,
+) {
+  require are_in_order(shelf.mixes), adds_no_more(less, more)
+  require meets_each_need(shelf, less, light), meets_each_need(shelf, more, heavy)
+  claim if heavy.short.is_empty() { light.short.is_empty() }
+
+  batches_grow(shelf, less, light, more, heavy, 0)
+  if light.short.first() is some(color) {
+    prove light.short.has(color) and is_short(shelf, light.taken, color)
+    need_grows(shelf, less[color], light.batches, more[color], heavy.batches, color)
+    taken_grows(
+      shelf,
+      light.batches,
+      heavy.batches,
+      color,
+      need_of(shelf, less[color], light.batches, color),
+      need_of(shelf, more[color], heavy.batches, color),
+      light.taken[color],
+      heavy.taken[color],
+    )
+    prove is_short(shelf, heavy.taken, color) and heavy.short.has(color)
+  }
 }
 
 fn Shelf.weight_in_steps(self, by_step: [Size]) -> Grams {

@@ -107,3 +107,10 @@ pub spec fn never_runs_out(shelf: Shelf, added: [List<Size>], weighing: Weighing
     }) and in_steps(shelf, added[color]) <= left_after(batches, color, taken)
   }
 }
+
+// No step adds more of any color in `less` than it does in `more`.
+pub spec fn adds_no_more(less: [List<Size>], more: [List<Size>]) -> Bool {
+  less.size == more.size and every color, by_step in less {
+    by_step.size == more[color].size and every at, units in by_step { units <= more[color][at] }
+  }
+}

@@ -1,4 +1,5 @@
-// Why lengths that cover the links are enough for the recipe.
+// Why lengths that cover the links are enough for the recipe, and why a shorter cane is always
+// possible.
 part of plan
 
 spec fn describes(link: Link, stage: Stage, ends: Int) -> Bool {
@@ -22,4 +23,65 @@ proof fn volume_is_tight(gain: Gain, old_area: Int, new_area: Int, middle: Int, 
   require is_rounded_down(gain, old_area, new_area), new_area >= 1, middle >= 0
   require middle * gain.to < wanted * gain.from
   claim middle * old_area * 1_000_000 < wanted * new_area * 1_000_001
+}
+
+proof fn can_keep_less(pattern: Pattern, shorter: Length, longer: Length) {
+  require shorter <= longer
+  require pattern.can_keep(shorter) returns _
+  claim if pattern.can_keep(longer) returns true { pattern.can_keep(shorter) }
+
+  if pattern.can_keep(longer) returns true {
+    prove pattern.measure(longer) succeeds
+    measures_less(pattern, shorter, longer)
+    if pattern.recipe.shelf is some(shelf) {
+      (less, more) = (pattern.measure(shorter).1, pattern.measure(longer).1)
+      less_is_never_short(shelf, less, shelf.weigh_out(less), more, shelf.weigh_out(more))
+    }
+  }
+}
+
+proof fn measures_less(pattern: Pattern, shorter: Length, longer: Length) {
+  require shorter <= longer, pattern.measure(longer) succeeds
+  require pattern.measure(shorter) succeeds or pattern.measure(shorter) fails _
+  claim pattern.measure(shorter) succeeds
+    and adds_no_more(pattern.measure(shorter).1, pattern.measure(longer).1)
+
+  (long, more) = pattern.measure(longer)
+  prove would_make(pattern.links, long, shorter)
+  prove lengths.work_backward(pattern.links, shorter) succeeds
+  short = lengths.work_backward(pattern.links, shorter)
+  making = pattern.stages[..pattern.stages.size - 1]
+  less = List.filled_by(pattern.recipe.colors.size, color => units_by_step(making, color, short))
+  prove every color in 0..less.size, at in 0..making.size {
+    less[color][at] <= more[color][at]
+  } by {
+    units_grow(making[at], color, short[at], long[at])
+  }
+
+  prove adds_no_more(less, more)
+  totals_grow(less, more)
+}
+
+proof fn totals_grow(less: [List<Size>], more: [List<Size>]) {
+  require adds_no_more(less, more)
+  claim less.sum(by_step => by_step.sum()) <= more.sum(by_step => by_step.sum())
+
+  prove every color, by_step in less { by_step.sum() <= more[color].sum() }
+}
+
+proof fn units_grow(stage: Stage, color: ColorId, shorter: Length, longer: Length) {
+  require shorter <= longer
+  require units_added(stage, color, shorter) returns _, units_added(stage, color, longer) returns _
+  claim units_added(stage, color, shorter) <= units_added(stage, color, longer)
+
+  area = area_added(stage, color)
+  if area >= 0.0 {
+    prove area * F64(shorter) <= area * F64(longer)
+    prove (area * F64(shorter)).ceil() <= (area * F64(longer)).ceil()
+  } else if area < 0.0 {
+    prove area * F64(shorter) <= 0.0
+    prove (area * F64(shorter)).ceil() <= 0.0
+  } else {
+    prove (area * F64(shorter)).is_nan()
+  }
 }

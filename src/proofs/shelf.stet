@@ -101,3 +101,92 @@ proof fn is_not_in_earlier_mix(mixes: [Mix], earlier: Int, own: Int) {
   require are_in_order(mixes), 0 <= earlier <= own < mixes.size
   claim parts_of(mixes[earlier], mixes[own].color) == 0
 }
+
+// This goes backward through the mixes, since a color's need only depends on later ones.
+proof fn batches_grow(
+  shelf: Shelf,
+  less: [List<Size>],
+  light: Weighing,
+  more: [List<Size>],
+  heavy: Weighing,
+  from: Size,
+) {
+  require are_in_order(shelf.mixes), adds_no_more(less, more), from <= shelf.mixes.size
+  require meets_each_need(shelf, less, light), meets_each_need(shelf, more, heavy)
+  decreases shelf.mixes.size - from
+  claim every at in from..shelf.mixes.size { light.batches[at].part <= heavy.batches[at].part }
+
+  if from < shelf.mixes.size {
+    batches_grow(shelf, less, light, more, heavy, from + 1)
+    color = light.batches[from].mix.color
+    prove every earlier in 0..=from { parts_of(light.batches[earlier].mix, color) == 0 } by {
+      is_not_in_earlier_mix(shelf.mixes, earlier, from)
+    }
+
+    need_grows(shelf, less[color], light.batches, more[color], heavy.batches, color)
+    part_grows(
+      shelf,
+      light.batches[from],
+      heavy.batches[from],
+      need_of(shelf, less[color], light.batches, color),
+      need_of(shelf, more[color], heavy.batches, color),
+      light.taken[color],
+      heavy.taken[color],
+    )
+  }
+}
+
+proof fn need_grows(
+  shelf: Shelf,
+  less: [Size],
+  small: [Batch],
+  more: [Size],
+  large: [Batch],
+  color: Int,
+) {
+  require less.size == more.size, every at, units in less { units <= more[at] }
+  require small.size == large.size,
+    every at, batch in small {
+      batch.mix == large[at].mix
+        and (batch.part <= large[at].part or parts_of(batch.mix, color) == 0)
+    }
+
+  claim need_of(shelf, less, small, color) <= need_of(shelf, more, large, color)
+
+  prove every at, units in less {
+    rounded_weight(shelf, units) <= rounded_weight(shelf, more[at])
+  }
+
+  prove in_steps(shelf, less) <= in_steps(shelf, more)
+  prove every at, batch in small { used_by(batch, color) <= used_by(large[at], color) }
+}
+
+proof fn part_grows(
+  shelf: Shelf,
+  small: Batch,
+  large: Batch,
+  low: Int,
+  high: Int,
+  light: Grams,
+  heavy: Grams,
+) {
+  require small.mix == large.mix, low <= high
+  require just_makes_up(shelf, small, low, light), just_makes_up(shelf, large, high, heavy)
+  claim small.part <= large.part
+}
+
+proof fn taken_grows(
+  shelf: Shelf,
+  small: [Batch],
+  large: [Batch],
+  color: Int,
+  low: Int,
+  high: Int,
+  light: Grams,
+  heavy: Grams,
+) {
+  require small.size == large.size, every at, batch in small { batch.mix == large[at].mix }
+  require meets_need(shelf, small, color, low, light), meets_need(shelf, large, color, high, heavy)
+  require low <= high
+  claim light <= heavy
+}
