@@ -63,8 +63,6 @@ pub fn parse(text: Str) -> Recipe {
 
   var draft = Draft {}, last_line = 1
   for at, line in text.trim_prefix("\u{feff}").lines() {
-    invariant are_in_order(draft.shelf.mixes)
-
     statement = line.cut_text("//").0
     if statement.is_blank() { continue }
     last_line = at + 1

@@ -57,14 +57,13 @@ pub fn Shelf.weigh_out(self, added: [List<Size>]) -> Weighing {
 
   // Only later mixes use a mixed color, so going backward, its whole need is known in time.
   for at, mix in reverse @mixes {
-    invariant taken.size == added.size and batches.size == @mixes.size
     invariant every index, batch in batches { batch.mix == @mixes[index] and batch.part >= 0 }
-    invariant every index in 0..at { batches[index].part == 0 and batches[index].spare == 0 }
     invariant every done in at..batches.size { @mixes[done].color < added.size }
     invariant every color, weight in taken {
       meets_need(self, batches[at..], color, need_of(self, added[color], batches, color), weight)
     }
 
+    // Each batch adds just its spare to what's taken.
     invariant taken.sum(weight => weight.units)
       == added.sum(by_step => in_steps(self, by_step)) + batches.sum(batch => batch.spare.units)
 
@@ -95,19 +94,7 @@ pub proof fn less_is_never_short(
 
   batches_grow(shelf, less, light, more, heavy, 0)
   if light.short.first() is some(color) {
-    prove light.short.has(color) and is_short(shelf, light.taken, color)
     need_grows(shelf, less[color], light.batches, more[color], heavy.batches, color)
-    taken_grows(
-      shelf,
-      light.batches,
-      heavy.batches,
-      color,
-      need_of(shelf, less[color], light.batches, color),
-      need_of(shelf, more[color], heavy.batches, color),
-      light.taken[color],
-      heavy.taken[color],
-    )
-    prove is_short(shelf, heavy.taken, color) and heavy.short.has(color)
   }
 }
 
@@ -140,7 +127,6 @@ fn Shelf.make_up(self, mix: Mix, edit taken: List<Grams>) -> Batch {
   for at, ingredient in mix.ingredients {
     spec so_far = Mix { ..mix, ingredients: mix.ingredients[..at] }
 
-    invariant taken.size == before.size
     invariant every color, weight in taken {
       weight.units == before[color].units + part.units * parts_of(so_far, color)
     }

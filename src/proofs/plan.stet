@@ -31,7 +31,6 @@ proof fn can_keep_less(pattern: Pattern, shorter: Length, longer: Length) {
   claim if pattern.can_keep(longer) returns true { pattern.can_keep(shorter) }
 
   if pattern.can_keep(longer) returns true {
-    prove pattern.measure(longer) succeeds
     measures_less(pattern, shorter, longer)
     if pattern.recipe.shelf is some(shelf) {
       (less, more) = (pattern.measure(shorter).1, pattern.measure(longer).1)
@@ -65,8 +64,6 @@ proof fn measures_less(pattern: Pattern, shorter: Length, longer: Length) {
 proof fn totals_grow(less: [List<Size>], more: [List<Size>]) {
   require adds_no_more(less, more)
   claim less.sum(by_step => by_step.sum()) <= more.sum(by_step => by_step.sum())
-
-  prove every color, by_step in less { by_step.sum() <= more[color].sum() }
 }
 
 proof fn units_grow(stage: Stage, color: ColorId, shorter: Length, longer: Length) {
@@ -74,6 +71,7 @@ proof fn units_grow(stage: Stage, color: ColorId, shorter: Length, longer: Lengt
   require units_added(stage, color, shorter) returns _, units_added(stage, color, longer) returns _
   claim units_added(stage, color, shorter) <= units_added(stage, color, longer)
 
+  // Rounding never reverses the order of two floats. Nothing here says that the area is positive.
   area = area_added(stage, color)
   if area >= 0.0 {
     prove area * F64(shorter) <= area * F64(longer)

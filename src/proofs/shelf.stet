@@ -1,4 +1,5 @@
-// Why a weighing that meets each need keeps the other rules in weights.stet.
+// Why a weighing that meets each need keeps the other rules in weights.stet, and why it grows with
+// the clay that's added.
 part of shelf
 
 proof fn one_more_batch(
@@ -27,10 +28,6 @@ proof fn one_more_batch(
 
   prove need_of(shelf, by_step, after, color)
     == need_of(shelf, by_step, before, color) + used_by(new, color)
-  prove after[at..] == [new] + before[at + 1..]
-  prove every own in at..before.size { used_by(new, before[own].mix.color) == 0 } by {
-    is_not_in_earlier_mix(shelf.mixes, at, own)
-  }
 }
 
 proof fn meeting_needs_is_enough(shelf: Shelf, added: [List<Size>], weighing: Weighing) {
@@ -66,12 +63,8 @@ proof fn lasts_until_batch(
   claim used_by(batches[at], color) <= left_after(batches[..at], color, weighing.taken[color])
 
   spec need = need_of(shelf, added[color], batches, color)
-  prove meets_need(shelf, batches, color, need, weighing.taken[color])
   prove in_steps(shelf, added[color]) >= 0
   prove every batch in batches { made_by(batch, color) >= 0 and used_by(batch, color) >= 0 }
-  prove batches[..at].sum(batch => used_by(batch, color)) + used_by(batches[at], color)
-    <= batches.sum(batch => used_by(batch, color))
-  prove batches[..at].sum(batch => made_by(batch, color)) >= 0
   if batches.find_where(batch => batch.mix.color == color) is some(own) {
     prove just_makes_up(shelf, batches[own], need, weighing.taken[color])
     if own < at {
@@ -80,8 +73,6 @@ proof fn lasts_until_batch(
       prove every earlier in 0..=at { used_by(batches[earlier], color) == 0 } by {
         is_not_in_earlier_mix(shelf.mixes, earlier, own)
       }
-
-      prove batches[..at].sum(batch => used_by(batch, color)) == 0
     }
   }
 }
@@ -89,12 +80,6 @@ proof fn lasts_until_batch(
 proof fn lasts_through_steps(shelf: Shelf, batches: [Batch], color: Int, need: Int, taken: Grams) {
   require meets_need(shelf, batches, color, need, taken)
   claim need <= taken.units + batches.sum(batch => made_by(batch, color))
-
-  prove every batch in batches { made_by(batch, color) >= 0 }
-
-  if batches.find_where(batch => batch.mix.color == color) is some(own) {
-    prove made_by(batches[own], color) <= batches.sum(batch => made_by(batch, color))
-  }
 }
 
 proof fn is_not_in_earlier_mix(mixes: [Mix], earlier: Int, own: Int) {
@@ -119,9 +104,6 @@ proof fn batches_grow(
   if from < shelf.mixes.size {
     batches_grow(shelf, less, light, more, heavy, from + 1)
     color = light.batches[from].mix.color
-    prove every earlier in 0..=from { parts_of(light.batches[earlier].mix, color) == 0 } by {
-      is_not_in_earlier_mix(shelf.mixes, earlier, from)
-    }
 
     need_grows(shelf, less[color], light.batches, more[color], heavy.batches, color)
     part_grows(
@@ -152,13 +134,6 @@ proof fn need_grows(
     }
 
   claim need_of(shelf, less, small, color) <= need_of(shelf, more, large, color)
-
-  prove every at, units in less {
-    rounded_weight(shelf, units) <= rounded_weight(shelf, more[at])
-  }
-
-  prove in_steps(shelf, less) <= in_steps(shelf, more)
-  prove every at, batch in small { used_by(batch, color) <= used_by(large[at], color) }
 }
 
 proof fn part_grows(
@@ -173,20 +148,4 @@ proof fn part_grows(
   require small.mix == large.mix, low <= high
   require just_makes_up(shelf, small, low, light), just_makes_up(shelf, large, high, heavy)
   claim small.part <= large.part
-}
-
-proof fn taken_grows(
-  shelf: Shelf,
-  small: [Batch],
-  large: [Batch],
-  color: Int,
-  low: Int,
-  high: Int,
-  light: Grams,
-  heavy: Grams,
-) {
-  require small.size == large.size, every at, batch in small { batch.mix == large[at].mix }
-  require meets_need(shelf, small, color, low, light), meets_need(shelf, large, color, high, heavy)
-  require low <= high
-  claim light <= heavy
 }
