@@ -326,8 +326,8 @@ test "`keep most` goes on while the weight stays the same" {
 }
 
 // Returns the colors that are short when a length is written out, or none if that's refused.
-fn short_when_written(sample: Sample, pantry: Pantry, order: Int) -> Text? {
-  plan = make(pantry.recipe(sample, "{order}mm")) catch Mistake(_) { return none }
+fn short_when_written(steps: Str, pantry: Pantry, order: Int) -> Text? {
+  plan = make(pantry.recipe(steps, "{order}mm")) catch Mistake(_) { return none }
   weighing = plan.weighing else panic("the recipe has a density")
   plan.recipe.color_names(weighing.short)
 }
@@ -337,13 +337,21 @@ test "`keep most` is the longest cane that could be written out" (
   pantry: Pantry,
   extra: Order,
 ) {
-  most = make(pantry.recipe(sample, "most")) catch e {
-    // Every sample has white, which is never mixed.
+  check_most(sample.steps(), pantry, extra)
+}
+
+test "`keep most` of a simple cane is the longest from any shelf" (pantry: Pantry, extra: Order) {
+  check_most(samples.quick_steps, pantry, extra)
+}
+
+fn check_most(steps: Str, pantry: Pantry, extra: Order) {
+  most = make(pantry.recipe(steps, "most")) catch e {
+    // Each of these canes has white, which is never mixed.
     if e.message.contains("needs a `have` line") {
       expect pantry.stock[1] is none
-      expect (short_when_written(sample, pantry, extra) else "") == ""
+      expect (short_when_written(steps, pantry, extra) else "") == ""
     } else {
-      expect short_when_written(sample, pantry, 1)
+      expect short_when_written(steps, pantry, 1)
         == e.message.trim_prefix("even 1 mm would run short of ")
     }
 
@@ -351,12 +359,12 @@ test "`keep most` is the longest cane that could be written out" (
   }
 
   order = most.lengths[most.lengths.size - 1]
-  written = make(pantry.recipe(sample, "{order}mm"))
+  written = make(pantry.recipe(steps, "{order}mm"))
   expect most.lengths == written.lengths and most.accounts == written.accounts
   expect most.weighing == written.weighing and written.limiting == []
   expect written.weighing is some(weighing) and weighing.short == []
 
-  next = short_when_written(sample, pantry, order + 1)
+  next = short_when_written(steps, pantry, order + 1)
   expect next != "" and (next else "") == most.recipe.color_names(most.limiting)
-  expect short_when_written(sample, pantry, order + extra) != ""
+  expect short_when_written(steps, pantry, order + extra) != ""
 }

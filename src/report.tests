@@ -193,12 +193,20 @@ fn rows_under(sheet: Str, heading: Str) -> List<List<Text>> {
   paragraph.lines()[1..].map(line => line.words().map(word => Text(word.trim_suffix(":"))))
 }
 
-// This goes by the printed words and the recipe alone, and counts in hundredths of a gram.
 test "a maker who weighs out the worksheet is left with just the spare" (
   sample: Sample,
   pantry: Pantry,
 ) {
-  sheet = worksheet(plan.make(pantry.recipe(sample, "{sample.order}mm")))
+  check_weights(sample.steps(), pantry, sample.order)
+}
+
+test "a simple cane can be weighed out from any shelf" (pantry: Pantry, more: u16) {
+  check_weights(samples.quick_steps, pantry, Int(more) + 1)
+}
+
+// This goes by the printed words and the recipe alone, and counts in hundredths of a gram.
+fn check_weights(steps: Str, pantry: Pantry, order: Int) {
+  sheet = worksheet(plan.make(pantry.recipe(steps, "{order}mm")))
   recipes = pantry.mixes()
   var on_table = Map.of(pantry_colors, color => (color, 0))
   var spare = copy on_table

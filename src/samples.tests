@@ -63,18 +63,24 @@ fn Move.lines(self, pile: Str) -> Text {
 
 pub data Sample { moves: [Move; 4], order: Order, ends: Ends, finest_hundredths: Hundredths }
 
-pub fn Sample.recipe(self) -> Text {
+pub fn Sample.recipe(self) -> Text { "{@steps()}keep {@order}mm of a" }
+
+pub fn Sample.steps(self) -> Text {
   var text = "{palette}ends {@ends}mm\nfinest 0.{@finest_hundredths.zero_pad(2)}mm\n"
   text.add("a = blend red to white 9mm\n")
   for at, move in @moves { text.add(move.lines("pile{at}") + "\n") }
-  "{text}keep {@order}mm of a"
+  text
 }
+
+// This is much quicker to draw than a Sample, so a test can try it with many more shelves.
+pub const quick_steps: Text =
+  "{palette}a = rod red 4mm\nwrap a in white 1mm\nstretch a to 3mm\nwrap a in blue 1mm\n"
 
 type Density = Int where 10 <= it <= 2000
 type Stock = Int where 0 <= it <= 100_000_000
 type Parts = Int where 1 <= it <= 1000
 
-// The lines about the shelf for a Sample. The density and the stock are in hundredths.
+// A recipe's lines about the shelf. The density and the stock are in hundredths.
 pub data Pantry { density: Density, stock: [Stock?; 5], parts: [[Parts; 3]?; 3] }
 
 pub const pantry_colors: List<Text> = ["red", "white", "blue", "gold", "ink"]
@@ -99,8 +105,9 @@ pub fn Pantry.mixes(self) -> Map<Text, List<(Text, Int)>> {
 
 fn decimal(hundredths: Int) -> Text { "{hundredths / 100}.{(hundredths % 100).zero_pad(2)}" }
 
-pub fn Pantry.recipe(self, sample: Sample, kept: Str) -> Text {
-  var text = "{sample.recipe().cut_last('\n').0}\ncolor gold #f6bd3c\ncolor ink #27405c\n"
+// `steps` starts with the palette, and makes the cane `a`.
+pub fn Pantry.recipe(self, steps: Str, kept: Str) -> Text {
+  var text = "{steps}color gold #f6bd3c\ncolor ink #27405c\n"
   text.add("density {decimal(@density)}\n")
   for at, color in pantry_colors {
     if @stock[at] is some(stock) { text.add("have {decimal(stock)}g of {color}\n") }
