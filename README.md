@@ -77,12 +77,12 @@ The proofs are about the plan that the worksheet and the pictures are made from 
    - Only tested: that those pieces are the ones drawn, flipped and turned as the step says.
 6. **The pictures show the cane that the amounts are for.** Only tested, on generated recipes. Each stage's SVG and the slice's are read back, and their corners, colors and sizes compared with that stage's cross section. The pixels on seams are worked out as a viewer would smooth them. The units that reach the cane match the slice's colors, apart from rounding to whole units.
 7. **What's taken from the shelf is the steps' weights plus the mixes' spare.**
-   - Proved, exactly. So is that each weight is its units times the density, rounded up to 0.01 g.
+   - Proved, exactly. So is that a color's weight in a step is its units there times the density, rounded up to 0.01 g.
 8. **Unless you're warned, you can weigh everything out.**
    - Proved: what's taken from the shelf is enough for each batch in its turn, and then for all the steps. A color is listed as short just when more is taken than its `have` line gives. A mixed color comes from the shelf as far as that goes, and its batch has the smallest part that makes the rest.
    - Only tested: printing each ingredient as its number of those parts, which gives a batch its proportions. Generated worksheets are read back and weighed out, line by line.
 9. **`keep most` never needs more than you have, and no longer cane is possible.**
    - Proved: its plan has no short color. At every greater length, and not just the next, the same calculation finds a color short or passes a limit.
-   - Only tested: that the plan and the pictures are those for writing that length, which colors a millimeter more would run short of, and when `keep most` is refused.
+   - Only tested: that the calculation reports a limit only when one is passed, and that the plan and the pictures are those for writing that length. So are which colors a millimeter more would run short of and when `keep most` is refused.
 
 Reading a recipe, accepting a good one, printing the worksheet and saving the files are only tested. The limits in NOTES.md are checked on every run. How real clay flows is only approximated: it's squeezed evenly toward and away from the middle of each piece.
