@@ -1,7 +1,8 @@
 # Notes
 
 ## Open questions about the spec
-None.
+- **Should a batch keep its exact proportions on a coarse scale?** Rounding up each ingredient by itself can change the color, against rule 8: with `scale 1g`, 9 g of `3 white, 1 red` would be 7 g + 3 g. Rule 8 is kept, so that batch is 9 g + 3 g. It can leave a lot to spare: the smallest batch of `100 white, 1 red` is then 101 g.
+- **Should a mixed color on the shelf be rounded down?** With `have 1.55g of pink` and `scale 0.1g`, rounding up would ask for 1.60 g, which isn't there. Pink would be short though it can be mixed, and `keep most` would stop early, against rule 9. So 1.50 g is taken, 0.05 g is left, and the rest is mixed.
 
 ## Rules that must always hold
 1. Pressing, stretching or squeezing a cane never changes a color's share of its cross section.
@@ -13,6 +14,8 @@ None.
 7. What I take from the shelf equals, exactly, the steps' weights plus the mixes' spare.
 8. Unless I'm warned, I can weigh out every mix and step as printed without running out, and every batch has exactly its proportions.
 9. `keep most` never needs more than I have, and no longer cane is possible.
+10. Every weight that I'm told to weigh out is one that my scale can show.
+11. A recipe with no `scale` line gives just what it did before there was one.
 
 ## Other rules
 - A unit of clay is one cubic millimeter, so that rounding to whole units never shows in a pattern.
@@ -25,10 +28,11 @@ None.
 - A cane that never goes into the one that's kept is a mistake, since it has no length to work back from. So are a stretch that doesn't narrow a cane, and a bundle of one piece.
 - A circle is drawn with 96 sides, so a round rod's amount is 0.04% generous. Each amount is rounded up to a whole unit, and the size of its ball or sheet up to 0.1 mm.
 - A name is a letter of any alphabet, and then letters, digits, `-` and `_`. Combining marks are refused.
-- Weights are printed only if the recipe has a `density`, `have` or `mix` line. Each color that a step adds is weighed once: its units there, times the density, over 1,000, rounded up to 0.01 g. A color's need is the sum of its weights in all steps and mixes.
+- Weights are printed only if the recipe has a `density`, `scale`, `have` or `mix` line. Each color that a step adds is weighed once: its units there, times the density, over 1,000, rounded up to a multiple of the `scale`, or of 0.01 g without one. A color's need is the sum of its weights in all steps and mixes.
+- A `scale` is from 0.01 g to 10 g, and the shelf's heading names it. Weights keep two decimals. What I have isn't rounded, so what's left or short needn't be a multiple.
 - An unmixed color's whole need is taken from the shelf, and is short if it's more than I have. That's only a warning. Without a `have` line, an unmixed color is unlimited, and there's none of a mixed one.
-- A mixed color comes from the shelf as far as that goes, and the rest is mixed in one batch. One part is the fewest hundredths of a gram that make the batch enough. What's over is spare, and isn't in the table of units, which counts the clay that goes into steps.
-- A recipe has at most one `density`, and one `have` and one `mix` for each color. A color can't be mixed from itself, or after it has been an ingredient.
+- A mixed color comes from the shelf as far as that goes in multiples of the `scale`, and the rest is mixed in one batch. One part is the fewest hundredths of a gram that make the batch enough. With a `scale`, that batch then grows as little as it can for every ingredient to be a multiple, in exactly the same proportions. What's over is spare, and isn't in the table of units, which counts the clay that goes into steps.
+- A recipe has at most one `density` and one `scale`, and one `have` and one `mix` for each color. A color can't be mixed from itself, or after it has been an ingredient.
 - `keep most` keeps the greatest whole length at which no color is short and no limit is passed. The worksheet names the colors that a millimeter more would run short of, unless that millimeter would pass a limit. The pictures are as if I had written the number, even in the last step's caption.
 - `keep most` is refused if none of the unmixed colors in the cane, directly or through mixes, has a `have` line, or if even 1 mm is short. If 1 mm passes a limit, it's refused as `keep 1mm` would be.
 - Each picture has its own scale, and gives its size. A stretch is drawn inside a dashed line for the size that it was. No seam is drawn between pieces of one color. A wrap or packing that's far thinner than a pixel can still show as a faint line.
