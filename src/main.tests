@@ -368,3 +368,153 @@ test "a mistake in mixing or in keeping the most exits with 1" with scenarios {
     }
   })
 }
+
+test "a `scale` is enough to put weights on the worksheet, and rounds them up" with scenarios {
+  check_worksheet(
+    """
+      color pink #ec6f9a
+      scale 0.1g
+      a = rod pink 10mm
+      keep 100mm of a
+      """,
+    """
+      100 mm of a, 10 mm across
+
+      Clay, in units of 1 cubic mm (1,000 units are 1 ml)
+        Color  Start   Cane  Scrap  Leftovers  Of the slice  As a ball
+        pink   7,857  7,857      0          0        100.0%    24.7 mm
+        Total  7,857  7,857      0          0
+
+      From the shelf, at 1.30 g per ml, weighed to 0.10 g
+        pink: 10.30 g.
+
+      Steps
+         1. a = rod pink 10mm
+            Roll 7,857 pink (10.30 g) into a rod 10 mm across and 100 mm long.
+         2. keep 100mm of a
+            The finished cane is 10 mm across and 100 mm long.
+
+      No detail gets thinner than 0.1 mm.
+      """,
+  )
+}
+
+test "`keep most` goes by the rounded weights" with scenarios {
+  check_worksheet(
+    """
+      color white #ffffff
+      color red #cc2233
+      scale 1g
+      have 57g of white
+      have 20g of red
+      a = rod red 10mm
+      wrap a in white 1mm
+      wrap a in red 1mm
+      keep most of a
+      """,
+    """
+      127 mm of a, 14 mm across
+
+      Clay, in units of 1 cubic mm (1,000 units are 1 ml)
+        Color   Start    Cane  Scrap  Leftovers  Of the slice  As a ball
+        white   4,391   4,391      0          0         22.4%    20.4 mm
+        red    15,168  15,168      0          0         77.6%    30.8 mm
+        Total  19,559  19,559      0          0
+
+      From the shelf, at 1.30 g per ml, weighed to 1.00 g
+        white: 6.00 g of 57.00 g, which leaves 51.00 g.
+        red: 20.00 g of 20.00 g, which leaves 0.00 g.
+
+      Steps
+         1. a = rod red 10mm
+            Roll 9,979 red (13.00 g) into a rod 10 mm across and 127 mm long.
+         2. wrap a in white 1mm
+            Use 4,391 white (6.00 g), as a sheet 34.6 by 127 mm. That makes it 12 mm across and 127 mm long.
+         3. wrap a in red 1mm
+            Use 5,189 red (7.00 g), as a sheet 40.9 by 127 mm. That makes it 14 mm across and 127 mm long.
+         4. keep most of a
+            The finished cane is 14 mm across and 127 mm long.
+
+      No detail gets thinner than 0.1 mm.
+
+      A millimeter more would run short of red.
+      """,
+  )
+}
+
+test "the finest scale is named too, and a cane can be called scale" with scenarios {
+  check_worksheet(
+    """
+      color pink #ec6f9a
+      scale 0.01g
+      scale = rod pink 10mm
+      keep 100mm of scale
+      """,
+    """
+      100 mm of scale, 10 mm across
+
+      Clay, in units of 1 cubic mm (1,000 units are 1 ml)
+        Color  Start   Cane  Scrap  Leftovers  Of the slice  As a ball
+        pink   7,857  7,857      0          0        100.0%    24.7 mm
+        Total  7,857  7,857      0          0
+
+      From the shelf, at 1.30 g per ml, weighed to 0.01 g
+        pink: 10.22 g.
+
+      Steps
+         1. scale = rod pink 10mm
+            Roll 7,857 pink (10.22 g) into a rod 10 mm across and 100 mm long.
+         2. keep 100mm of scale
+            The finished cane is 10 mm across and 100 mm long.
+
+      No detail gets thinner than 0.1 mm.
+      """,
+  )
+}
+
+test "the coarsest scale can take all that there is" with scenarios {
+  check_worksheet(
+    """
+      color pink #ec6f9a
+      scale 10g
+      have 10g of pink
+      a = rod pink 10mm
+      keep 97mm of a
+      """,
+    """
+      97 mm of a, 10 mm across
+
+      Clay, in units of 1 cubic mm (1,000 units are 1 ml)
+        Color  Start   Cane  Scrap  Leftovers  Of the slice  As a ball
+        pink   7,622  7,622      0          0        100.0%    24.5 mm
+        Total  7,622  7,622      0          0
+
+      From the shelf, at 1.30 g per ml, weighed to 10.00 g
+        pink: 10.00 g of 10.00 g, which leaves 0.00 g.
+
+      Steps
+         1. a = rod pink 10mm
+            Roll 7,622 pink (10.00 g) into a rod 10 mm across and 97 mm long.
+         2. keep 97mm of a
+            The finished cane is 10 mm across and 97 mm long.
+
+      No detail gets thinner than 0.1 mm.
+      """,
+  )
+}
+
+test "a second `scale`, or one of nothing, exits with 1" with scenarios {
+  with_tool(() => {
+    for (lines, complaint) in [
+      ("scale 0.1g\na = rod pink 10mm\nscale 0.1g", "4: `scale` is already set"),
+      (
+        "scale 0g\na = rod pink 10mm",
+        "2: expected a weight from 0.01g to 10g, with up to two decimals, but found `0g`",
+      ),
+    ] {
+      write_file("r.cane", "color pink #ec6f9a\n{lines}\nkeep 100mm of a\n")
+      expect run_command("r.cane out")
+        == CommandResult { exit_code: 1, stderr: "cane: r.cane:{complaint}\n" }
+    }
+  })
+}

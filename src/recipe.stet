@@ -2,7 +2,7 @@
 import codec
 import ./section { ColorId }
 import ./shapes { Shape }
-import ./shelf { Density, Grams, GramsPerMl, Ingredient, Mix, Shelf, Stock, most_parts }
+import ./shelf { Density, Grams, GramsPerMl, Ingredient, Mix, Scale, Shelf, Stock, most_parts }
 import ./weights { are_in_order }
 import ./words { Mistake, Width, Words }
 
@@ -108,6 +108,8 @@ fn Draft.add(edit self, line: Size, statement: Str) {
     @ends = input.length(0)
   } else if input.accept("density") {
     @read_density(edit input)
+  } else if input.accept("scale") {
+    @read_scale(edit input)
   } else if input.accept("have") {
     @read_stock(edit input)
   } else if input.accept("mix") {
@@ -129,6 +131,13 @@ fn Draft.read_density(edit self, edit input: Words) {
   @has_density = true
   @shelf.density = input.read("grams per ml from 0.1 to 20, with up to two decimals", word => {
     Density.of(try GramsPerMl.read(word))
+  })
+}
+
+fn Draft.read_scale(edit self, edit input: Words) {
+  if @shelf.scale is not none { fail input.mistake("`scale` is already set") }
+  @shelf.scale = input.read("a weight from 0.01g to 10g, with up to two decimals", word => {
+    Scale.of(try Grams.read(try word.strip_suffix("g")))
   })
 }
 

@@ -80,10 +80,12 @@ test "the shelf's lines can go anywhere after their colors" {
   expect parse("{text}\nkeep 1mm of a").shelf
     == Shelf { density: 0.1, stock: Map.of_pairs([(0, 1_000_000), (1, 0)]) }
   expect parse("density 1.3\nkeep 1mm of a").shelf == Shelf {}
+  expect parse("{palette}a = rod red 9mm\nscale 0.25g\nkeep 1mm of a").shelf
+    == Shelf { scale: 0.25 }
 }
 
 test "a cane can be named like one of the shelf's lines" {
-  name = each("density", "have", "mix")
+  name = each("density", "scale", "have", "mix")
   recipe = parse("{palette}{name} = rod red 9mm\nkeep 1mm of {name}")
   expect recipe.steps[0].name == name and recipe.shelf is none
 }
@@ -94,6 +96,14 @@ test "a mistake about the shelf is explained, with its line" {
     ("density 0.09", "3: expected grams per ml from 0.1 to 20"),
     ("density 20.01", "3: expected grams per ml"),
     ("density 1.234", "3: expected grams per ml"),
+    ("scale 0.01g\nscale 0.01g", "4: `scale` is already set"),
+    ("scale 10.01g", "3: expected a weight from 0.01g to 10g"),
+    ("scale -1g", "3: expected a weight"),
+    ("scale 0.015g", "3: expected a weight"),
+    ("scale 1", "3: expected a weight"),
+    ("scale", "3: expected a weight"),
+    ("scale 1g of red", "3: expected the end of the line"),
+    ("keep 1mm of a\nscale 1g", "4: nothing can follow `keep`"),
     ("have 0g of red\nhave 1g of red", "4: red already has a `have` line"),
     ("have 1g of blue\ncolor blue #0000ff", "3: blue isn't a color yet"),
     ("have 57 of red", "3: expected a weight from 0g to 1000000g"),

@@ -84,7 +84,8 @@ fn percent(share: F64) -> Text {
 fn grams(weight: Grams) -> Text { "{weight.text().with_commas()} g" }
 
 fn from_the_shelf(plan: Plan, shelf: Shelf, weighing: Weighing) -> Text {
-  var text = "\nFrom the shelf, at {shelf.density} g per ml\n"
+  fineness: Text = if shelf.scale is some(scale) { ", weighed to {grams(scale)}" } else { "" }
+  var text = "\nFrom the shelf, at {shelf.density} g per ml{fineness}\n"
   for color, taken in weighing.taken {
     if taken == 0 { continue }
     balance: Text = match shelf.stock.get(color) {

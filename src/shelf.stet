@@ -9,6 +9,7 @@ import ./weights {
 
 pub type Grams = Decimal(2)
 pub type Stock = Grams where 0 <= it <= 1_000_000
+pub type Scale = Grams where 0.01 <= it <= 10
 
 pub type GramsPerMl = Decimal(2)
 pub type Density = GramsPerMl where 0.1 <= it <= 20
@@ -23,6 +24,7 @@ pub data Mix { color: ColorId, ingredients: List<Ingredient> }
 
 pub data Shelf {
   density: Density = 1.3,
+  scale: Scale? = none,  // How finely the scale reads, if the recipe says.
   stock: Map<ColorId, Stock> = Map(),  // What the `have` lines say.
   mixes: List<Mix> = [],  // A color is mixed at most once, and before it's an ingredient.
 }
@@ -38,11 +40,14 @@ pub data Weighing {
 
 pub fn Mix.total_parts(self) -> Int { @ingredients.sum(ingredient => ingredient.parts) }
 
+// Every weight that's weighed out is a multiple of this many hundredths of a gram.
+fn Shelf.notch(self) -> Int { @scale?.units else 1 }
+
 pub fn Shelf.weight_of(self, units: Size) -> Grams {
   claim result.units == rounded_weight(self, units)
 
   hundredths = units.mul_div(@density.units, units_per_ml, :ceiling) else never
-  Grams.units(hundredths)
+  Grams.units(hundredths.round_up(@notch()))
 }
 
 // `added` has, for each color, the units that each step adds.

@@ -5,8 +5,16 @@ test "a weight is rounded up to a hundredth of a gram" {
   expect Shelf { density: 20 }.weight_of(100_000_000_000_000) == 2_000_000_000_000
 }
 
+test "a weight is rounded up to a multiple of the scale, unless it's one already" {
+  expect Shelf { scale: 0.1 }.weight_of(7857) == 10.3
+  expect Shelf { scale: 0.5 }.weight_of(7857) == 10.5
+  odd = Shelf { scale: 0.13 }
+  expect odd.weight_of(0) == 0 and odd.weight_of(1000) == 1.3 and odd.weight_of(1001) == 1.43
+}
+
 test "each step's weight is rounded by itself" {
   expect Shelf {}.weigh_out([[1, 1, 1], [3, 0, 0]]).taken == [0.03, 0.01]
+  expect Shelf { scale: 1 }.weigh_out([[1, 1, 1], [3, 0, 0]]).taken == [3, 1]
 }
 
 test "a color is short only if it's limited, and more is needed than there is" {

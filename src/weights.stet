@@ -13,8 +13,15 @@ pub spec fn are_in_order(mixes: [Mix]) -> Bool {
   }
 }
 
+// How finely the scale reads.
+pub spec fn notch_of(shelf: Shelf) -> Int {
+  if shelf.scale is some(scale) { scale.units } else { 1 }
+}
+
+pub spec fn rounded_up(weight: Int, step: Int) -> Int { (weight + step - 1) / step * step }
+
 pub spec fn rounded_weight(shelf: Shelf, units: Int) -> Int {
-  (units * shelf.density.units + 999) / 1000
+  rounded_up((units * shelf.density.units + 999) / 1000, notch_of(shelf))
 }
 
 pub spec fn in_steps(shelf: Shelf, by_step: [Size]) -> Int {
