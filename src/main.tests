@@ -518,3 +518,105 @@ test "a second `scale`, or one of nothing, exits with 1" with scenarios {
     }
   })
 }
+
+test "a mix's ingredients, and what's short of them, go by the scale" with scenarios {
+  check_worksheet(
+    """
+      color white #ffffff
+      color red #cc2233
+      color pink #ec6f9a
+      scale 0.1g
+      mix pink from 3 white, 1 red
+      have 57g of white
+      have 2g of red
+      a = rod pink 10mm
+      keep 100mm of a
+      """,
+    """
+      100 mm of a, 10 mm across
+
+      Clay, in units of 1 cubic mm (1,000 units are 1 ml)
+        Color  Start   Cane  Scrap  Leftovers  Of the slice  As a ball
+        pink   7,857  7,857      0          0        100.0%    24.7 mm
+        Total  7,857  7,857      0          0
+
+      From the shelf, at 1.30 g per ml, weighed to 0.10 g
+        white: 7.80 g of 57.00 g, which leaves 49.20 g.
+        red: 2.60 g of 2.00 g, which is 0.60 g short.
+
+      Mixes
+        pink: 7.80 g white + 2.60 g red makes 10.40 g, with 0.10 g to spare.
+
+      Steps
+         1. a = rod pink 10mm
+            Roll 7,857 pink (10.30 g) into a rod 10 mm across and 100 mm long.
+         2. keep 100mm of a
+            The finished cane is 10 mm across and 100 mm long.
+
+      No detail gets thinner than 0.1 mm.
+
+      Not enough clay: red.
+      """,
+  )
+}
+
+test "a `scale` can come last, and rounds a blend, a wrap, packing and a mix" with scenarios {
+  check_worksheet(
+    """
+      color white #ffffff
+      color red #cc2233
+      color pink #ec6f9a
+      color gold #f6bd3c
+      density 1.25
+      have 57g of white
+      have 1.5g of pink
+      mix pink from 1 white, 1 red
+      a = blend white to red 12mm
+      wrap a in pink 1mm
+      cut a into 6
+      eye = rod gold 8mm
+      flower = ring 5 a around eye packed with white
+      stretch flower to 20mm
+      scale 0.5g
+      keep 60mm of flower
+      """,
+    """
+      60 mm of flower, 20 mm across
+
+      Clay, in units of 1 cubic mm (1,000 units are 1 ml)
+        Color   Start    Cane   Scrap  Leftovers  Of the slice  As a ball
+        white  17,383   9,846   5,873      1,664         52.2%    32.2 mm
+        red     9,165   4,743   2,829      1,593         25.2%    26.0 mm
+        pink    6,619   3,425   2,043      1,151         18.2%    23.3 mm
+        gold    1,358     843     503         12          4.5%    13.8 mm
+        Total  34,525  18,857  11,248      4,420
+
+      From the shelf, at 1.25 g per ml, weighed to 0.50 g
+        white: 25.50 g of 57.00 g, which leaves 31.50 g.
+        red: 15.00 g.
+        pink: 1.50 g of 1.50 g, which leaves 0.00 g.
+        gold: 2.00 g.
+
+      Mixes
+        pink: 3.50 g white + 3.50 g red makes 7.00 g, with 0.00 g to spare.
+
+      Steps
+         1. a = blend white to red 12mm
+            Blend 9,165 white (11.50 g) and 9,165 red (11.50 g), and roll it up 12 mm across and 162 mm long.
+         2. wrap a in pink 1mm
+            Use 6,619 pink (8.50 g), as a sheet 40.9 by 162 mm. That makes it 14 mm across and 162 mm long.
+         3. cut a into 6
+            Cut 162 mm into 5 of 27 mm for step 5, 1 of 27 mm to spare.
+         4. eye = rod gold 8mm
+            Roll 1,358 gold (2.00 g) into a rod 8 mm across and 27 mm long.
+         5. flower = ring 5 a around eye packed with white
+            Pack the gaps with 8,218 white (10.50 g). That makes it 37.83 mm across and 27 mm long.
+         6. stretch flower to 20mm
+            Stretch 27 mm to about 97 mm, and cut out the middle 60 mm.
+         7. keep 60mm of flower
+            The finished cane is 20 mm across and 60 mm long.
+
+      No detail gets thinner than 0.1 mm.
+      """,
+  )
+}

@@ -169,7 +169,7 @@ fn Draft.read_mix(edit self, edit input: Words) {
   }
 
   input.demand("from")
-  @shelf.mixes.push(Mix { color, ingredients: @read_ingredients(edit input, color) })
+  @shelf.mixes.push(Mix(color, @read_ingredients(edit input, color)))
 }
 
 fn Draft.read_ingredients(self, edit input: Words, mixed: ColorId) -> List<Ingredient> {

@@ -20,7 +20,9 @@ pub const most_parts = 1000
 pub type Parts = Int where 1 <= it <= most_parts
 
 pub data Ingredient { color: ColorId, parts: Parts }
-pub data Mix { color: ColorId, ingredients: List<Ingredient> }
+
+// The parts are in lowest terms. Those that the recipe gives are `factor` times as many.
+pub data Mix { color: ColorId, ingredients: List<Ingredient>, factor: Parts }
 
 pub data Shelf {
   density: Density = 1.3,
@@ -36,6 +38,15 @@ pub data Weighing {
   batches: List<Batch>,  // One for each mix.
   taken: List<Grams>,    // How much of each color comes from the shelf.
   short: List<ColorId>,  // The colors of which that's more than there is, in order.
+}
+
+pub fn Mix.new(color: ColorId, written: [Ingredient]) -> Mix {
+  require not written.is_empty()
+
+  var factor = written[0].parts
+  for ingredient in written { factor = factor.gcd(ingredient.parts) }
+  ingredients = written.map(given => Ingredient { ..given, parts: given.parts / factor })
+  Mix { color, ingredients, factor }
 }
 
 pub fn Mix.total_parts(self) -> Int { @ingredients.sum(ingredient => ingredient.parts) }
@@ -126,7 +137,11 @@ fn Shelf.make_up(self, mix: Mix, edit taken: List<Grams>) -> Batch {
     == (old taken).sum(weight => weight.units) + result.spare.units
 
   lacking = max(taken[mix.color] - (@stock.get(mix.color) else 0), 0)
-  part = lacking.div(mix.total_parts(), :ceiling)
+
+  // One of the recipe's own parts is a whole number of hundredths. Rounding the ingredients to the
+  // scale one by one would change the color, so it's the part in lowest terms that's rounded.
+  unrounded = lacking.div(mix.total_parts(), :ceiling).units.round_up(mix.factor)
+  part = Grams.units(unrounded.round_up(@notch()))
   taken[mix.color] -= lacking
   spec before = taken
   for at, ingredient in mix.ingredients {

@@ -23,7 +23,7 @@ test "a color is short only if it's limited, and more is needed than there is" {
 }
 
 fn mix_of(color: ColorId, ingredients: [(Parts, ColorId)]) -> Mix {
-  Mix { color, ingredients: ingredients.map(((parts, of)) => Ingredient { color: of, parts }) }
+  Mix(color, ingredients.map(((parts, of)) => Ingredient { color: of, parts }))
 }
 
 test "a mixed color comes from the shelf as far as that goes" {
@@ -45,6 +45,44 @@ test "a mixed color comes from the shelf as far as that goes" {
 test "a batch is enough for the steps and for later batches, with their spare" {
   shelf = Shelf { mixes: [mix_of(2, [(2, 0), (2, 1)]), mix_of(3, [(1000, 2), (1, 0)])] }
   weighing = shelf.weigh_out([[0], [0], [1], [1]])
-  expect weighing.batches.map(batch => (batch.part, batch.spare)) == [(2.51, 0.03), (0.01, 10)]
+  expect weighing.batches.map(batch => (batch.part, batch.spare)) == [(5.02, 0.03), (0.01, 10)]
   expect weighing.taken == [5.03, 5.02, 0, 0]
+}
+
+// Returns the weights of a batch's two ingredients, when this many hundredths of a gram are needed.
+fn batch_for(need: Size, scale: Scale?, first: Parts, second: Parts) -> List<Grams> {
+  shelf = Shelf { density: 10, scale, mixes: [mix_of(2, [(first, 0), (second, 1)])] }
+  copy shelf.weigh_out([[0], [0], [need]]).taken[..2]
+}
+
+test "a batch keeps its proportions on a coarse scale" {
+  expect batch_for(900, 1, 3, 1) == [9, 3]  // 7 g and 3 g would be another color.
+  expect batch_for(900, 1, 6, 2) == [9, 3]
+  expect batch_for(100, 1, 100, 1) == [100, 1]
+}
+
+test "parts with a common factor don't make a batch larger than the scale needs" {
+  expect batch_for(1010, 0.1, 2, 2) == [5.1, 5.1]
+  expect batch_for(1030, 0.1, 3, 3) == [5.2, 5.2]
+  expect batch_for(400, 1, 75, 25) == [3, 1]
+}
+
+test "the finest scale leaves a batch as it is without one" {
+  expect batch_for(1010, none, 2, 2) == [5.06, 5.06]
+  expect batch_for(1010, 0.01, 2, 2) == [5.06, 5.06]
+}
+
+type FewParts = Int where 1 <= it <= 12
+
+test "each ingredient is just rounded up, wherever that keeps the proportions" (
+  notches: u8,
+  scale: Scale,
+  first: FewParts,
+  second: FewParts,
+) {
+  need = Int(notches) * scale.units
+  rounded = batch_for(need, none, first, second).map(weight => weight.units.round_up(scale.units))
+  weighed = batch_for(need, scale, first, second).map(weight => weight.units)
+  expect weighed[0] * second == weighed[1] * first
+  expect (weighed == rounded) == (rounded[0] * second == rounded[1] * first)
 }
