@@ -325,6 +325,12 @@ test "`keep most` goes on while the weight stays the same" {
   expect most_of("have 0.01g of red\na = rod red 0.1mm") == (890, "red")
 }
 
+test "`keep most` isn't stopped by a mixed color that's between two notches of the scale" {
+  // This takes 1 g of the blue, and mixes 10 g more.
+  shelf = "scale 1g\nhave 1.5g of blue\nhave 5.9g of red\nmix blue from 1 red, 1 white"
+  expect most_of("{shelf}\na = rod blue 10mm") == (107, "red")
+}
+
 // Returns the colors that are short when a length is written out, or none if that's refused.
 fn short_when_written(steps: Str, pantry: Pantry, order: Int) -> Text? {
   plan = make(pantry.recipe(steps, "{order}mm")) catch Mistake(_) { return none }

@@ -178,6 +178,29 @@ test "the shelf lists what's taken in the order of the colors, and what's short 
   expect sheet.ends_with(" mm.\n\nNot enough clay: red, white.\n")
 }
 
+test "what I have isn't rounded to the scale" {
+  sheet = worksheet(plan.make("""
+    {samples.palette}scale 0.5g
+    have 1.99g of red
+    have 4.45g of white
+    have 1.55g of blue
+    mix blue from 1 red, 1 white
+    a = rod blue 10mm
+    keep 100mm of a
+    """))
+  expect sheet.contains("""
+
+    From the shelf, at 1.30 g per ml, weighed to 0.50 g
+      red: 4.50 g of 1.99 g, which is 2.51 g short.
+      white: 4.50 g of 4.45 g, which is 0.05 g short.
+      blue: 1.50 g of 1.55 g, which leaves 0.05 g.
+
+    Mixes
+      blue: 4.50 g red + 4.50 g white makes 9.00 g, with 0.00 g to spare.
+
+    """)
+}
+
 test "a blend of a color with itself is weighed once" {
   text = "{samples.palette}density 1\na = blend red to red 1mm\nkeep 10mm of a"
   sheet = worksheet(plan.make(text))

@@ -136,7 +136,9 @@ fn Shelf.make_up(self, mix: Mix, edit taken: List<Grams>) -> Batch {
   claim taken.sum(weight => weight.units)
     == (old taken).sum(weight => weight.units) + result.spare.units
 
-  lacking = max(taken[mix.color] - (@stock.get(mix.color) else 0), 0)
+  // What's on the shelf can only be weighed out as far as the scale's last whole notch.
+  weighable = (@stock.get(mix.color) else 0).div(@notch(), :floor) * @notch()
+  lacking = max(taken[mix.color] - weighable, 0)
 
   // One of the recipe's own parts is a whole number of hundredths. Rounding the ingredients to the
   // scale one by one would change the color, so it's the part in lowest terms that's rounded.

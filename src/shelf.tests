@@ -86,3 +86,19 @@ test "each ingredient is just rounded up, wherever that keeps the proportions" (
   expect weighed[0] * second == weighed[1] * first
   expect (weighed == rounded) == (rounded[0] * second == rounded[1] * first)
 }
+
+test "a mixed color comes from the shelf only as far as the scale can show" {
+  pink = mix_of(2, [(1, 0), (1, 1)])
+  cases: List<(Stock, List<Grams>)> = [
+    (0.09, [0.7, 0.7, 0]),
+    (0.55, [0.4, 0.4, 0.5]),
+    (1.29, [0.1, 0.1, 1.2]),
+    (1.3, [0, 0, 1.3]),
+    (1.35, [0, 0, 1.3]),
+  ]
+  for (stock, taken) in cases {
+    shelf = Shelf { scale: 0.1, stock: Map.of_pairs([(2, stock)]), mixes: [pink] }
+    weighing = shelf.weigh_out([[0], [0], [1000]])
+    expect weighing.taken == taken and weighing.short == []
+  }
+}
