@@ -620,3 +620,14 @@ test "a `scale` can come last, and rounds a blend, a wrap, packing and a mix" wi
       """,
   )
 }
+
+test "a scale changes no units, lengths or pictures" {
+  plain = plan.make(bullseye)
+  weighed = plan.make("scale {each("0.1g", "10g")}\n{bullseye}")
+  expect weighed.accounts == plain.accounts and weighed.lengths == plain.lengths
+  expect pictures.slice(weighed) == pictures.slice(plain)
+  expect pictures.overview(weighed) == pictures.overview(plain)
+  for at in 0..4 {
+    expect pictures.stage(weighed, at) == pictures.stage(plain, at)
+  }
+}

@@ -231,6 +231,7 @@ test "a simple cane can be weighed out from any shelf" (pantry: Pantry, more: u1
 fn check_weights(steps: Str, pantry: Pantry, order: Int) {
   sheet = worksheet(plan.make(pantry.recipe(steps, "{order}mm")))
   recipes = pantry.mixes()
+  notch = pantry.scale else 1
   var on_table = Map.of(pantry_colors, color => (color, 0))
   var spare = copy on_table
   for row in rows_under(sheet, "From the shelf") { on_table[row[0]] = hundredths(row[1]) }
@@ -239,8 +240,9 @@ fn check_weights(steps: Str, pantry: Pantry, order: Int) {
   var short = List<Text>()
   for at, color in pantry_colors {
     taken = on_table.get_or_insert(color, 0)
+    expect taken % notch == 0
     if recipes.has(color) {
-      stock = pantry.stock[at] else 0
+      stock = (pantry.stock[at] else 0) / notch * notch
       expect if batches.any(row => row[0] == color) { taken == stock } else { taken <= stock }
     } else if pantry.stock[at] is some(stock) and taken > stock {
       short.push(color)
@@ -258,23 +260,37 @@ fn check_weights(steps: Str, pantry: Pantry, order: Int) {
     for at, (name, parts) in ingredients {
       weight = hundredths(row[1 + 4 * at])
       expect row[3 + 4 * at] == name and weight * total_parts == hundredths(made) * parts
+      expect weight % notch == 0
       use_up(edit on_table, name, weight)
     }
 
     on_table.get_or_insert(color, 0) += hundredths(made)
     spare[color] = hundredths(over)
-    expect hundredths(over) < total_parts  // So a smaller part wouldn't be enough.
+
+    // No smaller batch that the scale can show is as large as the one for the smallest part.
+    unrounded = (hundredths(made) - hundredths(over)).round_up(total_parts)
+    var factor = 0
+    for (_, parts) in ingredients { factor = factor.gcd(parts) }
+    expect unrounded <= hundredths(made) < unrounded + total_parts / factor * notch
   }
 
   for row in rows_under(sheet, "Steps") {
     for at, word in row {
       if not word.starts_with("(") { continue }
-      expect hundredths(word) == (number(row[at - 2]) * pantry.density + 999) / 1000
+      expect hundredths(word)
+        == (number(row[at - 2]) * pantry.density).ceil_div(1000 * notch) * notch
       use_up(edit on_table, row[at - 1], hundredths(word))
     }
   }
 
   expect on_table == spare
+}
+
+test "a scale of 0.01 g changes only the shelf's heading" (pantry: Pantry, more: u16) {
+  kept = "{Int(more) + 1}mm"
+  plain = worksheet(plan.make(Pantry { ..pantry, scale: none }.recipe(samples.quick_steps, kept)))
+  fine = worksheet(plan.make(Pantry { ..pantry, scale: 1 }.recipe(samples.quick_steps, kept)))
+  expect fine == plain.replace(" g per ml\n", " g per ml, weighed to 0.01 g\n")
 }
 
 fn use_up(edit on_table: Map<Text, Int>, color: Str, weight: Int) {

@@ -77,11 +77,12 @@ pub const quick_steps: Text =
   "{palette}a = rod red 4mm\nwrap a in white 1mm\nstretch a to 3mm\nwrap a in blue 1mm\n"
 
 type Density = Int where 10 <= it <= 2000
+type Scale = Int where 1 <= it <= 1000
 type Stock = Int where 0 <= it <= 100_000_000
 type Parts = Int where 1 <= it <= 1000
 
-// A recipe's lines about the shelf. The density and the stock are in hundredths.
-pub data Pantry { density: Density, stock: [Stock?; 5], parts: [[Parts; 3]?; 3] }
+// A recipe's lines about the shelf. The density, the scale and the stock are in hundredths.
+pub data Pantry { density: Density, scale: Scale?, stock: [Stock?; 5], parts: [[Parts; 3]?; 3] }
 
 pub const pantry_colors: List<Text> = ["red", "white", "blue", "gold", "ink"]
 
@@ -109,6 +110,7 @@ fn decimal(hundredths: Int) -> Text { "{hundredths / 100}.{(hundredths % 100).ze
 pub fn Pantry.recipe(self, steps: Str, kept: Str) -> Text {
   var text = "{steps}color gold #f6bd3c\ncolor ink #27405c\n"
   text.add("density {decimal(@density)}\n")
+  if @scale is some(scale) { text.add("scale {decimal(scale)}g\n") }
   for at, color in pantry_colors {
     if @stock[at] is some(stock) { text.add("have {decimal(stock)}g of {color}\n") }
   }

@@ -59,6 +59,13 @@ code=0
 test "$code" = 1
 grep -q 'even 1 mm would run short of red$' complaint
 
+# So it can on the coarsest scale.
+{ echo 'scale 10g'; cat heavy.cane; } > coarse.cane
+code=0
+"$PROGRAM" coarse.cane heavy 2> complaint || code=$?
+test "$code" = 1
+grep -q 'even 1 mm would run short of red$' complaint
+
 # Each of these colors is mixed from the one before.
 {
   printf '%s\ncolor c0 #ff0000\nhave 1000000g of white\n' "$palette"
@@ -68,3 +75,9 @@ grep -q 'even 1 mm would run short of red$' complaint
 "$PROGRAM" chain.cane chain > worksheet
 test "$(grep -c ' g white makes ' worksheet)" -eq 5000
 grep -q '^A millimeter more would run short of white.$' worksheet
+
+# On the coarsest scale, each of those batches is 10 kg and 10 g, and has 10 g to spare.
+{ echo 'scale 10g'; sed 's/keep most/keep 1mm/' chain.cane; } > coarse.cane
+"$PROGRAM" coarse.cane chain > worksheet
+test "$(grep -c ': 10,000.00 g c[0-9]* + 10.00 g white makes 10,010.00 g' worksheet)" -eq 5000
+grep -q '^  white: 50,000.00 g of 1,000,000.00 g, which leaves 950,000.00 g.$' worksheet
