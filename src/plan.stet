@@ -12,7 +12,10 @@ import ./recipe { Recipe }
 import ./routing { adds_what_is_named, takes_what_is_named, uses_each_piece_once }
 import ./section { ColorId, Section }
 import ./shelf { Weighing, less_is_never_short }
-import ./weights { adds_no_more, are_in_order, is_balanced, meets_each_need, never_runs_out }
+import ./weights {
+  adds_no_more, are_in_order, can_show_all, is_balanced, meets_each_need, no_mix_is_short,
+  never_runs_out,
+}
 import ./words { Mistake, longest }
 
 const microns_per_hundredth = 10
@@ -118,6 +121,8 @@ pub fn make(text: Str) -> Plan {
       and meets_each_need(shelf, result.added, weighing)
       and is_balanced(shelf, result.added, weighing)
       and never_runs_out(shelf, result.added, weighing)
+      and can_show_all(shelf, result.added, weighing)
+      and no_mix_is_short(shelf, weighing)
   }
 
   // After `keep most`, nothing is short, and any longer cane would be short or past a limit.

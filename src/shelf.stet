@@ -3,8 +3,10 @@ part proofs/shelf
 
 import ./section { ColorId }
 import ./weights {
-  adds_no_more, all_parts, are_in_order, in_steps, is_balanced, is_short, just_makes_up, left_after,
-  made_by, meets_each_need, meets_need, need_of, never_runs_out, parts_of, rounded_weight, used_by,
+  adds_no_more, all_parts, are_in_order, can_show, can_show_all, no_mix_is_short, notch_of,
+  part_for, rounded_up, too_much_spare, weighable_stock, in_steps, is_balanced, is_short,
+  just_makes_up, left_after, made_by, meets_each_need, meets_need, need_of, never_runs_out,
+  parts_of, rounded_weight, used_by,
 }
 
 pub type Grams = Decimal(2)
@@ -42,6 +44,10 @@ pub data Weighing {
 
 pub fn Mix.new(color: ColorId, written: [Ingredient]) -> Mix {
   require not written.is_empty()
+  claim result.color == color and result.ingredients.size == written.size
+  claim every at, ingredient in result.ingredients {
+    ingredient.color == written[at].color and ingredient.parts * result.factor == written[at].parts
+  }
 
   var factor = written[0].parts
   for ingredient in written { factor = factor.gcd(ingredient.parts) }
@@ -67,6 +73,8 @@ pub fn Shelf.weigh_out(self, added: [List<Size>]) -> Weighing {
   claim meets_each_need(self, added, result)
   claim is_balanced(self, added, result)
   claim never_runs_out(self, added, result) by { meeting_needs_is_enough(self, added, result) }
+  claim can_show_all(self, added, result) by { meeting_needs_can_be_shown(self, added, result) }
+  claim no_mix_is_short(self, result)
 
   var taken = added.map(by_step => @weight_in_steps(by_step))
   var batches = @mixes.map(mix => Batch { mix, part: 0, spare: 0 })
@@ -136,14 +144,8 @@ fn Shelf.make_up(self, mix: Mix, edit taken: List<Grams>) -> Batch {
   claim taken.sum(weight => weight.units)
     == (old taken).sum(weight => weight.units) + result.spare.units
 
-  // What's on the shelf can only be weighed out as far as the scale's last whole notch.
-  weighable = (@stock.get(mix.color) else 0).div(@notch(), :floor) * @notch()
-  lacking = max(taken[mix.color] - weighable, 0)
-
-  // One of the recipe's own parts is a whole number of hundredths. Rounding the ingredients to the
-  // scale one by one would change the color, so it's the part in lowest terms that's rounded.
-  unrounded = lacking.div(mix.total_parts(), :ceiling).units.round_up(mix.factor)
-  part = Grams.units(unrounded.round_up(@notch()))
+  lacking = max(taken[mix.color] - @weighable(mix.color), 0)
+  part = @part_to_make(mix, lacking)
   taken[mix.color] -= lacking
   spec before = taken
   for at, ingredient in mix.ingredients {
@@ -160,6 +162,30 @@ fn Shelf.make_up(self, mix: Mix, edit taken: List<Grams>) -> Batch {
   }
 
   Batch { mix, part, spare: part * mix.total_parts() - lacking }
+}
+
+// What's on the shelf can only be weighed out as far as the scale's last whole notch.
+fn Shelf.weighable(self, color: ColorId) -> Grams {
+  claim result.units == weighable_stock(self, color)
+
+  (@stock.get(color) else 0).div(@notch(), :floor) * @notch()
+}
+
+// One of the recipe's own parts is a whole number of hundredths. Rounding the ingredients to the
+// scale one by one would change the color, so it's the part in lowest terms that's rounded.
+fn Shelf.part_to_make(self, mix: Mix, lacking: Grams) -> Grams {
+  require lacking >= 0
+  claim result.units == part_for(self, mix, lacking.units)
+  claim result >= 0
+    and 0 <= result.units * all_parts(mix) - lacking.units < too_much_spare(self, mix)
+
+  written_part = lacking.div(mix.total_parts() * mix.factor, :ceiling)
+  part = (written_part.units * mix.factor).round_up(@notch())
+  spec written_parts = all_parts(mix) * mix.factor
+  prove written_parts >= 1
+  prove written_part.units == (lacking.units + written_parts - 1) / written_parts
+  prove part == rounded_up(written_part.units * mix.factor, notch_of(self))
+  Grams.units(part)
 }
 
 // Whether any unmixed color that goes into these, directly or through mixes, has a `have` line.

@@ -50,12 +50,32 @@ pub spec fn need_of(shelf: Shelf, by_step: [Size], batches: [Batch], color: Int)
   in_steps(shelf, by_step) + batches.sum(batch => used_by(batch, color))
 }
 
-// The shelf gives what it can, and the batch makes the rest. With a smaller part, it wouldn't.
+// As much of the stock as the scale can show.
+pub spec fn weighable_stock(shelf: Shelf, color: ColorId) -> Int {
+  (shelf.stock.get(color)?.units else 0) / notch_of(shelf) * notch_of(shelf)
+}
+
+// The recipe's own part is the fewest hundredths that make what's lacking. The part in lowest terms
+// is `factor` of those, rounded up to the scale.
+pub spec fn part_for(shelf: Shelf, mix: Mix, lacking: Int) -> Int {
+  written_parts = all_parts(mix) * mix.factor
+  if written_parts < 1 { return 0 }
+  rounded_up((lacking + written_parts - 1) / written_parts * mix.factor, notch_of(shelf))
+}
+
+// With no scale, this is a hundredth for each of the recipe's parts. A scale adds less than a notch
+// for each part in lowest terms.
+pub spec fn too_much_spare(shelf: Shelf, mix: Mix) -> Int {
+  all_parts(mix) * (mix.factor + notch_of(shelf) - 1)
+}
+
+// The shelf gives what it can, and the batch makes the rest.
 pub spec fn just_makes_up(shelf: Shelf, batch: Batch, need: Int, taken: Grams) -> Bool {
-  taken.units == min(need, shelf.stock.get(batch.mix.color)?.units else 0)
+  taken.units == min(need, weighable_stock(shelf, batch.mix.color))
+    and batch.part.units == part_for(shelf, batch.mix, need - taken.units)
     and batch.part >= 0
     and taken.units + batch.part.units * all_parts(batch.mix) == need + batch.spare.units
-    and 0 <= batch.spare.units < all_parts(batch.mix)
+    and 0 <= batch.spare.units < too_much_spare(shelf, batch.mix)
 }
 
 pub spec fn is_short(shelf: Shelf, taken: [Grams], color: ColorId) -> Bool {
@@ -113,6 +133,26 @@ pub spec fn never_runs_out(shelf: Shelf, added: [List<Size>], weighing: Weighing
       used_by(batch, color) <= left_after(batches[..at], color, taken)
     }) and in_steps(shelf, added[color]) <= left_after(batches, color, taken)
   }
+}
+
+pub spec fn can_show(shelf: Shelf, weight: Int) -> Bool { weight % notch_of(shelf) == 0 }
+
+// The scale can show each amount in a step, each ingredient and all that's taken from the shelf.
+pub spec fn can_show_all(shelf: Shelf, added: [List<Size>], weighing: Weighing) -> Bool {
+  (every by_step in added {
+    every units in by_step { can_show(shelf, rounded_weight(shelf, units)) }
+  })
+    and (every batch in weighing.batches {
+      every ingredient in batch.mix.ingredients {
+        can_show(shelf, batch.part.units * ingredient.parts)
+      }
+    })
+    and every taken in weighing.taken { can_show(shelf, taken.units) }
+}
+
+// Rounding never asks for more of a mixed color than there is.
+pub spec fn no_mix_is_short(shelf: Shelf, weighing: Weighing) -> Bool {
+  every mix in shelf.mixes { not weighing.short.has(mix.color) }
 }
 
 // No step adds more of any color in `less` than it does in `more`.

@@ -149,3 +149,88 @@ proof fn part_grows(
   require just_makes_up(shelf, small, low, light), just_makes_up(shelf, large, high, heavy)
   claim small.part <= large.part
 }
+
+proof fn meeting_needs_can_be_shown(shelf: Shelf, added: [List<Size>], weighing: Weighing) {
+  require meets_each_need(shelf, added, weighing)
+  claim can_show_all(shelf, added, weighing)
+
+  spec batches = weighing.batches
+  prove every color in 0..added.size, at in 0..added[color].size {
+    can_show(shelf, rounded_weight(shelf, added[color][at]))
+  } by {
+    step_can_be_shown(shelf, added[color][at])
+  }
+
+  prove every at in 0..batches.size { can_show(shelf, batches[at].part.units) } by {
+    color = batches[at].mix.color
+    part_can_be_shown(
+      shelf,
+      batches[at],
+      need_of(shelf, added[color], batches, color),
+      weighing.taken[color],
+    )
+  }
+
+  prove every at in 0..batches.size, index in 0..batches[at].mix.ingredients.size {
+    can_show(shelf, batches[at].part.units * batches[at].mix.ingredients[index].parts)
+  } by {
+    product_can_be_shown(shelf, batches[at].part.units, batches[at].mix.ingredients[index].parts)
+  }
+
+  prove every color, taken in weighing.taken { can_show(shelf, taken.units) } by {
+    steps_can_be_shown(shelf, added[color])
+    ingredients_can_be_shown(shelf, batches, color)
+    sum_can_be_shown(
+      shelf,
+      in_steps(shelf, added[color]),
+      batches.sum(batch => used_by(batch, color)),
+    )
+    stock_can_be_shown(shelf, color)
+  }
+}
+
+proof fn step_can_be_shown(shelf: Shelf, units: Size) {
+  claim can_show(shelf, rounded_weight(shelf, units))
+}
+
+proof fn stock_can_be_shown(shelf: Shelf, color: ColorId) {
+  claim can_show(shelf, weighable_stock(shelf, color))
+}
+
+proof fn part_can_be_shown(shelf: Shelf, batch: Batch, need: Int, taken: Grams) {
+  require just_makes_up(shelf, batch, need, taken)
+  claim can_show(shelf, batch.part.units)
+}
+
+proof fn product_can_be_shown(shelf: Shelf, weight: Int, count: Int) {
+  require can_show(shelf, weight)
+  claim can_show(shelf, weight * count)
+}
+
+proof fn sum_can_be_shown(shelf: Shelf, first: Int, second: Int) {
+  require can_show(shelf, first), can_show(shelf, second)
+  claim can_show(shelf, first + second)
+}
+
+proof fn steps_can_be_shown(shelf: Shelf, by_step: [Size]) {
+  claim can_show(shelf, in_steps(shelf, by_step))
+
+  if by_step.last() is some(last) {
+    earlier = by_step[..by_step.size - 1]
+    steps_can_be_shown(shelf, earlier)
+    step_can_be_shown(shelf, last)
+    sum_can_be_shown(shelf, in_steps(shelf, earlier), rounded_weight(shelf, last))
+  }
+}
+
+proof fn ingredients_can_be_shown(shelf: Shelf, batches: [Batch], color: Int) {
+  require every batch in batches { can_show(shelf, batch.part.units) }
+  claim can_show(shelf, batches.sum(batch => used_by(batch, color)))
+
+  if batches.last() is some(last) {
+    earlier = batches[..batches.size - 1]
+    ingredients_can_be_shown(shelf, earlier, color)
+    product_can_be_shown(shelf, last.part.units, parts_of(last.mix, color))
+    sum_can_be_shown(shelf, earlier.sum(batch => used_by(batch, color)), used_by(last, color))
+  }
+}
