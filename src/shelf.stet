@@ -3,10 +3,10 @@ part proofs/shelf
 
 import ./section { ColorId }
 import ./weights {
-  adds_no_more, all_parts, are_in_order, can_show, can_show_all, no_mix_is_short, notch_of,
-  part_for, rounded_up, too_much_spare, weighable_stock, in_steps, is_balanced, is_short,
+  adds_no_more, all_parts, are_in_order, can_show, can_show_all, in_steps, is_balanced, is_short,
   just_makes_up, left_after, made_by, meets_each_need, meets_need, need_of, never_runs_out,
-  parts_of, rounded_weight, used_by,
+  no_mix_is_short, notch_of, part_for, parts_of, rounded_up, rounded_weight, too_much_spare,
+  used_by, weighable_stock,
 }
 
 pub type Grams = Decimal(2)

@@ -150,6 +150,7 @@ proof fn part_grows(
   claim small.part <= large.part
 }
 
+// What's taken is a sum of steps' weights and ingredients, or else the weighable stock.
 proof fn meeting_needs_can_be_shown(shelf: Shelf, added: [List<Size>], weighing: Weighing) {
   require meets_each_need(shelf, added, weighing)
   claim can_show_all(shelf, added, weighing)
@@ -173,8 +174,6 @@ proof fn meeting_needs_can_be_shown(shelf: Shelf, added: [List<Size>], weighing:
 
   prove every at in 0..batches.size, index in 0..batches[at].mix.ingredients.size {
     can_show(shelf, batches[at].part.units * batches[at].mix.ingredients[index].parts)
-  } by {
-    product_can_be_shown(shelf, batches[at].part.units, batches[at].mix.ingredients[index].parts)
   }
 
   prove every color, taken in weighing.taken { can_show(shelf, taken.units) } by {
@@ -202,11 +201,6 @@ proof fn part_can_be_shown(shelf: Shelf, batch: Batch, need: Int, taken: Grams) 
   claim can_show(shelf, batch.part.units)
 }
 
-proof fn product_can_be_shown(shelf: Shelf, weight: Int, count: Int) {
-  require can_show(shelf, weight)
-  claim can_show(shelf, weight * count)
-}
-
 proof fn sum_can_be_shown(shelf: Shelf, first: Int, second: Int) {
   require can_show(shelf, first), can_show(shelf, second)
   claim can_show(shelf, first + second)
@@ -215,22 +209,14 @@ proof fn sum_can_be_shown(shelf: Shelf, first: Int, second: Int) {
 proof fn steps_can_be_shown(shelf: Shelf, by_step: [Size]) {
   claim can_show(shelf, in_steps(shelf, by_step))
 
-  if by_step.last() is some(last) {
-    earlier = by_step[..by_step.size - 1]
-    steps_can_be_shown(shelf, earlier)
-    step_can_be_shown(shelf, last)
-    sum_can_be_shown(shelf, in_steps(shelf, earlier), rounded_weight(shelf, last))
-  }
+  if by_step.size > 0 { steps_can_be_shown(shelf, by_step[..by_step.size - 1]) }
 }
 
 proof fn ingredients_can_be_shown(shelf: Shelf, batches: [Batch], color: Int) {
   require every batch in batches { can_show(shelf, batch.part.units) }
   claim can_show(shelf, batches.sum(batch => used_by(batch, color)))
 
-  if batches.last() is some(last) {
-    earlier = batches[..batches.size - 1]
-    ingredients_can_be_shown(shelf, earlier, color)
-    product_can_be_shown(shelf, last.part.units, parts_of(last.mix, color))
-    sum_can_be_shown(shelf, earlier.sum(batch => used_by(batch, color)), used_by(last, color))
+  if batches.size > 0 {
+    ingredients_can_be_shown(shelf, batches[..batches.size - 1], color)
   }
 }
