@@ -15,7 +15,7 @@
 8. Unless I'm warned, I can weigh out every mix and step as printed without running out, and every batch has exactly its proportions.
 9. `keep most` never needs more than I have, and no longer cane is possible.
 10. Every weight that I'm told to weigh out is one that my scale can show.
-11. A recipe with no `scale` line gives just what it did before there was one.
+11. A recipe with no `scale` line gives just what it did before `scale` was added to the language.
 
 ## Other rules
 - A unit of clay is one cubic millimeter, so that rounding to whole units never shows in a pattern.

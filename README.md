@@ -31,6 +31,7 @@ You give sizes across the cane, and only one length: how much to keep.
 | `finest 0.1mm` | Sets the thinnest detail that still shows. This is the default. |
 | `ends 5mm` | Sets how much of each end a stretch ruins, measured before the stretch. This is the default. |
 | `density 1.3` | Sets the grams per ml, from 0.1 to 20. This is the default. |
+| `scale 0.1g` | Says how finely your scale reads, from 0.01g to 10g. |
 | `have 57g of white` | Says what's on the shelf, up to 1000000g. Without it, an unmixed color is unlimited, and there's none of a mixed one. |
 | `mix pink from 3 white, 1 red` | Mixes a color from two or more others, each with 1 to 1,000 parts. An ingredient may be mixed by an earlier line. Pink is still drawn by its `color` line. |
 | `a = rod pink 10mm` | Rolls a plain rod. |
@@ -52,9 +53,13 @@ Clay is counted in units of one cubic millimeter. *Scrap* is the ruined ends. *L
 
 ## Weighing and mixing
 
-With a `density`, `have` or `mix` line, the worksheet also gives each amount in grams, rounded up to 0.01 g, and lists what to take from the shelf. These lines go anywhere before `keep`, after the colors that they name. Being short of a color is only a warning.
+With a `density`, `scale`, `have` or `mix` line, the worksheet also gives each amount in grams, rounded up to 0.01 g, and lists what to take from the shelf. These lines go anywhere before `keep`, after the colors that they name. Being short of a color is only a warning.
 
 A mixed color comes from the shelf as far as that goes, and the rest is mixed in one batch. Make the batches in the order printed. Each part is a whole number of hundredths of a gram, so a batch can have a little to spare.
+
+With a `scale` line, each amount in a step, each ingredient and each amount taken from the shelf is a multiple of what your scale reads, and what's left, what's short and `keep most` go by those weights. They're rounded up, but for two things:
+- A batch keeps its exact proportions. If rounding up each ingredient would change them, it grows to the next size that your scale can show. On a coarse scale, a mix such as `100 white, 1 red` can leave a lot to spare.
+- If there's too little of a mixed color on the shelf, you take as much as your scale can show, and the odd bit stays there.
 
 `keep most` needs a `have` line for at least one unmixed color that goes into the cane, directly or through a mix, and enough clay for 1 mm. The worksheet ends with the colors that a millimeter more would run short of, unless that would pass a limit.
 
@@ -77,12 +82,16 @@ The proofs are about the plan that the worksheet and the pictures are made from 
    - Only tested: that those pieces are the ones drawn, flipped and turned as the step says.
 6. **The pictures show the cane that the amounts are for.** Only tested, on generated recipes. Each stage's SVG and the slice's are read back, and their corners, colors and sizes compared with that stage's cross section. The pixels on seams are worked out as a viewer would smooth them. The units that reach the cane match the slice's colors, apart from rounding to whole units.
 7. **What's taken from the shelf is the steps' weights plus the mixes' spare.**
-   - Proved, exactly. So is that a color's weight in a step is its units there times the density, rounded up to 0.01 g.
+   - Proved, exactly. So is that a color's weight in a step is its units there times the density, rounded up to a multiple of the `scale`, or of 0.01 g.
 8. **Unless you're warned, you can weigh everything out.**
-   - Proved: what's taken from the shelf is enough for each batch in its turn, and then for all the steps. A color is listed as short just when more is taken than its `have` line gives. A mixed color comes from the shelf as far as that goes, and its batch has the smallest part that makes the rest.
-   - Only tested: printing each ingredient as its number of those parts, which gives a batch its proportions. Generated worksheets are read back and weighed out, line by line.
+   - Proved: what's taken from the shelf is enough for each batch in its turn, and then for all the steps. A color is listed as short just when more is taken than its `have` line gives. A mixed color is never short. It comes from the shelf as far as the scale can show, and its batch makes the rest. One part is the fewest hundredths of a gram that are enough, and then the part in lowest terms is rounded up to the scale.
+   - Only tested: that those terms are the lowest, and printing each ingredient as its number of those parts, which gives a batch its proportions. Generated worksheets are read back and weighed out, line by line.
 9. **`keep most` never needs more than you have, and no longer cane is possible.**
    - Proved: its plan has no short color. At every greater length, and not just the next, the same calculation finds a color short or passes a limit.
    - Only tested: that the calculation reports a limit only when one is passed, and that the plan and the pictures are those for writing that length. So are which colors a millimeter more would run short of and when `keep most` is refused.
+10. **Your scale can show every weight that you weigh out.**
+    - Proved: each amount in a step, each ingredient of a batch and each amount taken from the shelf is a multiple of the `scale`.
+    - Only tested: that those are the weights printed, on generated worksheets.
+11. **Without a `scale` line, nothing changes.** Only tested, on whole worksheets and generated shelves. So is that a scale changes no units, lengths or pictures for a given length of cane.
 
 Reading a recipe, accepting a good one, printing the worksheet and saving the files are only tested. The limits in NOTES.md are checked on every run. How real clay flows is only approximated: it's squeezed evenly toward and away from the middle of each piece.
