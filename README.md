@@ -67,15 +67,17 @@ With a `scale` line, each amount in a step, each ingredient and each amount take
 
 The proofs are about the plan that the worksheet and the pictures are made from (`make` in src/plan.stet), and hold for every recipe that gets one. That plan is proved to have one stage for each step that was read, in order. The numbers here are those of the rules in NOTES.md.
 
+For every rule, reading the recipe, accepting a good one, printing the worksheet and saving the files are only tested. Generated worksheets are read back and weighed out, line by line.
+
 1. **Reshaping keeps each color's share.** Only tested, to a millionth, on generated shapes and recipes. So is that a bundle's pieces don't overlap or leave air.
-2. **Every unit is accounted for.**
+2. **Every unit is accounted for.** This counts the clay that the steps need. It leaves out a mix's spare, and the extra that you weigh out because weights are rounded up, which can be a lot on a coarse scale.
    - Proved: each color starts with the units that its steps add, and those equal its units in the cane, the scrap and the leftovers, none of which is negative. With `ends 0mm` there's no scrap. All the colors together are at most a cubic kilometer.
    - Only tested: turning a step's area and length into units, and how many of them go to each of the three. Both are compared with the volumes of cane in generated recipes.
 3. **You never run short.**
    - Proved: if the recipe gives a length to keep, the last length is that one. A stretch starts with enough for the cane that's taken from it, after losing the recipe's `ends` at each end. A millimeter less would be short, or have under a millionth to spare. Every other step is exactly as long as the pieces that are cut from it.
    - Only tested: measuring how wide a cane is before a stretch, which is done to a billionth of a millimeter. The proof takes that width as given. That each ball and sheet on the worksheet has enough clay is only tested too.
-4. **A thin detail is blamed on the first step.**
-   - Proved: each detail that's measured as thinner than the recipe's `finest`, at any stage, gets exactly one warning, which names the first such stage. There are no other warnings.
+4. **A thin detail is blamed on the first step.** A detail is a rod, a blend or a wrap. Packing and a blend's bands never get a warning.
+   - Proved: each detail that's measured as thinner than the recipe's `finest`, at any stage, gets exactly one warning, which names the first such stage. No other detail gets one.
    - Only tested: finding every copy of every detail in a cross section, and measuring it. A wrap's thinnest spot is compared with a plain search. A rod's thickness is an estimate that errs on the thin side, and a plain search checks that a circle of that size fits inside it.
 5. **No piece is used twice.**
    - Proved: each step takes just the pieces that it names, from the latest cane of each name. Each piece that's made goes to one later step, or is spare.
@@ -84,14 +86,13 @@ The proofs are about the plan that the worksheet and the pictures are made from 
 7. **What's taken from the shelf is the steps' weights plus the mixes' spare.**
    - Proved, exactly. So is that a color's weight in a step is its units there times the density, rounded up to a multiple of the `scale`, or of 0.01 g.
 8. **Unless you're warned, you can weigh everything out.**
-   - Proved: what's taken from the shelf is enough for each batch in its turn, and then for all the steps. A color is listed as short just when more is taken than its `have` line gives. A mixed color is never short. It comes from the shelf as far as the scale can show, and its batch makes the rest. One part is the fewest hundredths of a gram that are enough, and then the part in lowest terms is rounded up to the scale.
-   - Only tested: that those terms are the lowest, and printing each ingredient as its number of those parts, which gives a batch its proportions. Generated worksheets are read back and weighed out, line by line.
-9. **`keep most` never needs more than you have, and no longer cane is possible.**
-   - Proved: its plan has no short color. At every greater length, and not just the next, the same calculation finds a color short or passes a limit.
-   - Only tested: that the calculation reports a limit only when one is passed, and that the plan and the pictures are those for writing that length. So are which colors a millimeter more would run short of and when `keep most` is refused.
+   - Proved: what's taken from the shelf is enough for each batch in its turn, and then for all the steps. A color is listed as short just when more is taken than its `have` line gives. A mixed color is never short, though its ingredients can be. It comes from the shelf as far as the scale can show, and its batch makes the rest.
+   - Only tested: that a printed batch has exactly your proportions, and that a `scale` makes it no larger than NOTES.md says.
+9. **`keep most` never needs more than you have, and no longer cane is possible.** That goes by the worksheet's rounded weights and batches, so you might get more by mixing a smaller batch. For example, `3 white, 1 red` can make more cane than `75 white, 25 red`.
+   - Proved: no color is short. At every greater length, and not just the next, the same calculation finds a color short or passes a limit.
+   - Only tested: that a limit is reported only when one is passed, and that you get the same plan and pictures as if you had written the length. So are the list of colors that a millimeter more would run short of, and the cases in which `keep most` is refused.
 10. **Your scale can show every weight that you weigh out.**
     - Proved: each amount in a step, each ingredient of a batch and each amount taken from the shelf is a multiple of the `scale`.
-    - Only tested: that those are the weights printed, on generated worksheets.
-11. **Without a `scale` line, nothing changes.** Only tested, on whole worksheets and generated shelves. So is that a scale changes no units, lengths or pictures for a given length of cane.
+11. **A recipe with no `scale` line gives what it did before `scale` was added.** Only tested, on whole worksheets and generated shelves. So is that a scale changes no units, lengths or pictures for a given length of cane.
 
-Reading a recipe, accepting a good one, printing the worksheet and saving the files are only tested. The limits in NOTES.md are checked on every run. How real clay flows is only approximated: it's squeezed evenly toward and away from the middle of each piece.
+The limits in NOTES.md are checked on every run. How real clay flows is only approximated: it's squeezed evenly toward and away from the middle of each piece.
