@@ -72,6 +72,14 @@ test "an old stage is removed even if the one before it is missing" with scenari
   })
 }
 
+test "my own drawing stays, even if it's named like a later stage" with scenarios {
+  with_tool(() => {
+    write_file("out/stage-12.svg", "<svg>mine</svg>")
+    expect run_command("in out").exit_code == 0
+    expect read_file("out/stage-12.svg") == "<svg>mine</svg>"
+  })
+}
+
 test "the recipe is never replaced or removed" with scenarios {
   path = each("out/slice.svg", "out/stage-05.svg")
   with_tool(() => {
