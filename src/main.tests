@@ -1,5 +1,8 @@
 // These tests run the real main on a simulated machine.
-import server/scenarios { CommandResult, read_file, run_command, set_disk_fault, write_file }
+import file_details
+import server/scenarios {
+  CommandResult, main_host, read_file, run_command, set_disk_fault, write_file,
+}
 
 const bullseye = """
   color red #ff0000
@@ -77,6 +80,58 @@ test "my own drawing stays, even if it's named like a later stage" with scenario
     write_file("out/stage-12.svg", "<svg>mine</svg>")
     expect run_command("in out").exit_code == 0
     expect read_file("out/stage-12.svg") == "<svg>mine</svg>"
+  })
+}
+
+// What may have the name of a later stage. Only the first is known to be the program's own.
+type Leftover =
+  | old_stage
+  | unmarked_stage
+  | unreadable_stage
+  | collage
+  | other_file(List<u8>)
+  | link_to_a_picture
+  | broken_link
+  | empty_folder
+  | folder_of_pictures
+  | pipe
+
+fn Leftover.put_at(self, path: Path, picture: Str) {
+  bare_tag = `<svg xmlns="http://www.w3.org/2000/svg" viewBox="0 0 600 700">`
+  match self {
+    :old_stage => io.save(path, picture)
+    :unmarked_stage => io.save(path, "{bare_tag}\n{picture.lines()[1..].join("\n")}")
+    :unreadable_stage => {
+      io.save(path, picture)
+      file_details.chmod(path, 0)
+    }
+    :collage => io.save(path, "{bare_tag}{picture}</svg>")
+    :other_file(contents) => io.save(path, contents)
+    :link_to_a_picture => file_details.make_symlink("slice.svg", path)
+    :broken_link => file_details.make_symlink("missing.svg", path)
+    :empty_folder => io.make_folders(path)
+    :folder_of_pictures => {
+      io.make_folders(path)
+      io.save("{path}/stage-99.svg", picture)
+    }
+    :pipe => file_details.make_pipe(path, 0o644)
+  }
+}
+
+test "a run clears away its own old stages, and leaves all else as it was" (
+  leftovers: [Leftover; 6],
+) with scenarios {
+  with_tool(() => {
+    expect run_command("in out").exit_code == 0
+    picture = read_file("out/stage-01.svg") else panic("it was drawn")
+    for at, leftover in leftovers { leftover.put_at("out/stage-1{at}.svg", picture) }
+    var kept = io.list("out")
+    for at, leftover in leftovers {
+      if leftover is :old_stage { kept.retain(entry => entry.name != "stage-1{at}.svg") }
+    }
+
+    expect run_command("in out").exit_code == 0
+    expect io.list_names("out") == kept.map(entry => entry.name)
   })
 }
 
