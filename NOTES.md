@@ -16,6 +16,7 @@
 9. `keep most` never needs more than I have, and no longer cane is possible.
 10. Every weight that I'm told to weigh out is one that my scale can show.
 11. A recipe with no `scale` line gives just what it did before `scale` was added to the language.
+12. Clearing away old stages never removes a file that the program didn't draw.
 
 ## Other rules
 - A unit of clay is one cubic millimeter, so that rounding to whole units never shows in a pattern.
@@ -36,5 +37,5 @@
 - `keep most` keeps the greatest whole length at which no color is short and no limit is passed. The worksheet names the colors that a millimeter more would run short of, unless that millimeter would pass a limit. The pictures are as if I had written the number, even in the last step's caption.
 - `keep most` is refused if none of the unmixed colors in the cane, directly or through mixes, has a `have` line, or if even 1 mm is short. If 1 mm passes a limit, it's refused as `keep 1mm` would be.
 - Each picture has its own scale, and gives its size. A stretch is drawn inside a dashed line for the size that it was. No seam is drawn between pieces of one color. A wrap or packing that's far thinner than a pixel can still show as a faint line.
-- A run replaces its pictures in the folder, and removes the higher-numbered stages that a longer recipe left there. It refuses to replace or remove the recipe itself. If it stops for that, or can't write, the folder may hold pictures of two recipes, and no worksheet is printed.
+- A run refuses to replace the recipe itself with a picture. If it stops for that, or can't write, the folder may hold pictures of two recipes, and no worksheet is printed.
 - These limits keep the arithmetic and memory sound, and a recipe that's past one is refused at that line: sizes from 0.01 mm to 10 m, lengths up to 1 km, a cubic kilometer of clay in all, counts up to 1,000, wedges from a half to a 360th of a circle, no piece under a billionth of its bundle, and 20 million corners in all the stages' drawings together.

@@ -7,6 +7,11 @@
 
 That prints a worksheet, and writes `stage-01.svg` and so on, `slice.svg` and `overview.svg` in the folder. It exits with 1 for a mistake in the recipe, 2 for a wrong command or an unreadable recipe, and 3 if it can't write. Warnings are at the end of the worksheet, and aren't failures: try examples/kaleidoscope.cane.
 
+Each picture begins with an invisible mark, `data-drawn-by="clay-cane-recipes"`. A run removes the later stages that a longer recipe left in the folder, but only those with that mark. There are some limits:
+- Anything else with a later stage's name is left alone, and the run carries on. That goes for your own drawing, a link, a folder, a file that can't be read and the recipe itself. It also goes for an older picture with no mark, which you'll have to remove yourself.
+- A picture that you've copied or edited still counts as the program's, so long as it begins with the mark. To keep it, give it a name that isn't a stage's.
+- The pictures that a run writes replace any files with their names, marked or not, even your own. Only the recipe is spared: the run stops there, and exits with 2.
+
 ## Recipes
 
     color white #fffaf3
@@ -94,5 +99,8 @@ For every rule, reading the recipe, accepting a good one, printing the worksheet
 10. **Your scale can show every weight that you weigh out.**
     - Proved: each amount in a step, each ingredient of a batch and each amount taken from the shelf is a multiple of the `scale`.
 11. **A recipe with no `scale` line gives what it did before `scale` was added.** Only tested, on whole worksheets and generated shelves. So is that a scale changes no units, lengths or pictures for a given length of cane.
+12. **Clearing away old stages never removes a file that the program didn't draw.** That goes by the mark.
+    - Proved: the program removes a file only after the check for the mark has just passed for that name.
+    - Only tested: the check itself, on drawings, unmarked pictures, links, folders and pipes, and that marked stages do get removed. Nothing guards a file that another program saves there in the instant between the check and the removal.
 
 The limits in NOTES.md are checked on every run. How real clay flows is only approximated: it's squeezed evenly toward and away from the middle of each piece.

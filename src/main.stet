@@ -9,6 +9,17 @@ import ./plan { Plan }
 import ./report
 import ./words { Mistake }
 
+// No file is removed unless it has just been found to carry the program's mark.
+claim before io.Folder.remove(folder, name, _) { last is_marked(folder, name) returned true }
+
+claim never uses files except [
+  files.read,
+  io.make_folders,
+  io.save,
+  io.Folder.open_to_edit,
+  io.Folder.remove,
+]
+
 // Works out how much clay of each color a cane takes, and draws each of its stages.
 data Options {
   recipe: cli.File,  // the recipe to follow
@@ -36,13 +47,22 @@ fn save_pictures(planned: Plan, options: Options) {
 
   save(options, "slice.svg", pictures.slice(planned))
   save(options, "overview.svg", pictures.overview(planned))
+  clear_old_stages(io.Folder.open_to_edit(folder), planned.stages.size)
+}
 
-  // A longer recipe may have left pictures of stages that no longer exist.
-  for name in io.list_names(folder) {
-    if pictures.stage_named(name) is some(at) and at >= planned.stages.size {
-      io.remove(picture_path(options, name))
+// A longer recipe may have left pictures of stages that no longer exist.
+fn clear_old_stages(folder: io.Folder, stage_count: Size) {
+  for name in folder.list_names() {
+    if pictures.stage_named(name) is some(at) and at >= stage_count and is_marked(folder, name) {
+      folder.remove(name)
     }
   }
+}
+
+// A Folder opens only regular files, and follows no link. Whatever it can't read shows no mark.
+fn is_marked(folder: io.Folder, name: Str) -> Bool {
+  start = folder.open(name).read_exact(0, pictures.mark.size) catch io.Error(_) { return false }
+  start == pictures.mark.bytes
 }
 
 fn save(options: Options, name: Str, svg: Str) {

@@ -67,7 +67,7 @@ test "a shorter recipe's run removes the extra stages, and nothing else" with sc
 test "an old stage is removed even if the one before it is missing" with scenarios {
   with_tool(() => {
     expect run_command("in out").exit_code == 0
-    write_file("out/stage-07.svg", "another cane")
+    io.copy_file("out/stage-01.svg", "out/stage-07.svg")
     write_file("out/stage-07-mine.svg", "mine")
     expect run_command("in out").exit_code == 0
     expect read_file("out/stage-07.svg") is none
@@ -135,8 +135,8 @@ test "a run clears away its own old stages, and leaves all else as it was" (
   })
 }
 
-test "the recipe is never replaced or removed" with scenarios {
-  path = each("out/slice.svg", "out/stage-05.svg")
+test "the recipe is never replaced" with scenarios {
+  path = each("out/slice.svg", "out/stage-04.svg")
   with_tool(() => {
     expect run_command("in out").exit_code == 0
     write_file(path, bullseye)
@@ -146,6 +146,44 @@ test "the recipe is never replaced or removed" with scenarios {
     }
 
     expect read_file(path) == bullseye
+  })
+}
+
+test "a recipe that's named like a later stage is followed, and stays" with scenarios {
+  comment: Text = each("", "// {pictures.mark}\n")
+  recipe = "{comment}color red #cc2233\na = rod red 10mm\nkeep 100mm of a\n"
+  with_tool(() => {
+    write_file("out/stage-12.svg", recipe)
+    expect run_command("out/stage-12.svg out") == CommandResult {
+      stdout: """
+        100 mm of a, 10 mm across
+
+        Clay, in units of 1 cubic mm (1,000 units are 1 ml)
+          Color  Start   Cane  Scrap  Leftovers  Of the slice  As a ball
+          red    7,857  7,857      0          0        100.0%    24.7 mm
+          Total  7,857  7,857      0          0
+
+        Steps
+           1. a = rod red 10mm
+              Roll 7,857 red into a rod 10 mm across and 100 mm long.
+           2. keep 100mm of a
+              The finished cane is 10 mm across and 100 mm long.
+
+        No detail gets thinner than 0.1 mm.
+
+        """,
+    }
+
+    expect read_file("out/stage-12.svg") == recipe
+  })
+}
+
+test "two runs can clear away the same old stages at once" with scenarios {
+  with_tool(() => {
+    expect run_command("in out").exit_code == 0
+    write_file("out/stage-12.svg", "mine")
+    write_file("in", "color red #ff0000\na = rod red 9mm\nkeep 1mm of a")
+    scenarios.check_concurrent("in out", "in out")
   })
 }
 

@@ -17,6 +17,14 @@ const drawing_size = 500
 // Corners are rounded to this fraction of a pixel, so that paths have short whole numbers.
 const subpixels = 20
 
+const program_name: Literal = "clay-cane-recipes"
+
+// Every picture begins with this, so that a later run can tell it from the maker's own files. No
+// recipe can begin that way, and nor does a drawing that only has a picture pasted into it.
+pub const mark: Text = """
+  <svg xmlns="http://www.w3.org/2000/svg" data-drawn-by="{program_name}"
+  """
+
 pub fn stage_name(at: Size) -> Text { "stage-{(at + 1).zero_pad(2)}.svg" }
 
 // Returns none for any name that `stage_name` wouldn't give.
@@ -50,7 +58,7 @@ pub fn overview(plan: Plan) -> Text {
 
 fn document(width: Int, height: Int, content: Html) -> Text {
   svg: Html = """
-    <svg xmlns="http://www.w3.org/2000/svg" viewBox="0 0 {width} {height}" width="{width}" height="{height}" font-family="sans-serif" text-anchor="middle" fill="#2f2a25">
+    <svg xmlns="http://www.w3.org/2000/svg" data-drawn-by="{program_name}" viewBox="0 0 {width} {height}" width="{width}" height="{height}" font-family="sans-serif" text-anchor="middle" fill="#2f2a25">
     <rect width="{width}" height="{height}" fill="#e6e0d6"/>
     {content}</svg>
 
