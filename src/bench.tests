@@ -1,5 +1,5 @@
 import tasks
-import ./geometry { Point, centroid, direction, point, rotated }
+import ./geometry { Point, angle_of, centroid, direction, point, rotated }
 import ./samples { Layout }
 import ./shapes { Shape }
 
@@ -88,6 +88,22 @@ test "a cane is pressed into the shape that's named" {
     name: Text = if shape is :wedge(count) { "wedge {count}" } else { "{shape}" }
     stages = stages_of("press a into {name}\nkeep 1mm of a")
     expect stages[1].section.outline == shape.outline(stages[0].section.area())
+  }
+}
+
+fn slice_of(steps: Str) -> Section {
+  stages_of(steps).last()?.section else panic("a recipe has steps")
+}
+
+test "a long piece that's turned and pressed round leans as far as it was turned" {
+  degrees = each(5, 15, 30, 75)
+  halves = "w = rod white 10mm\ncut a into 4\ncut w into 4\na = row 4 a, 4 w"
+  pressed = slice_of("{halves}\npress a turned {degrees} into round\nkeep 1mm of a")
+  ring = "b = rod red 5mm\ncut b into 6\nb = ring 6 b around a turned {degrees}"
+  middle = slice_of("{halves}\n{ring}\nkeep 1mm of b").inside[6]
+  for cane in [pressed, middle] {
+    rightward = centroid(cane.inside[4].outline) - centroid(cane.inside[3].outline)
+    expect angle_of(rightward).to_degrees().is_near(-F64(degrees), 0.1)
   }
 }
 
