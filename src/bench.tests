@@ -1,6 +1,6 @@
 import tasks
 import ./geometry { Point, angle_of, centroid, direction, point, rotated }
-import ./samples { Layout }
+import ./samples { Layout, Sample }
 import ./shapes { Shape }
 
 const start = "color red #ff0000\ncolor white #ffffff\na = rod red 10mm\n"
@@ -91,19 +91,39 @@ test "a cane is pressed into the shape that's named" {
   }
 }
 
-fn slice_of(steps: Str) -> Section {
-  stages_of(steps).last()?.section else panic("a recipe has steps")
+fn slice_of(text: Str) -> Section {
+  follow(recipe.parse(text)).last()?.section else panic("a recipe has steps")
 }
 
 test "a long piece that's turned and pressed round leans as far as it was turned" {
   degrees = each(5, 15, 30, 75)
-  halves = "w = rod white 10mm\ncut a into 4\ncut w into 4\na = row 4 a, 4 w"
+  halves = "{start}w = rod white 10mm\ncut a into 4\ncut w into 4\na = row 4 a, 4 w"
   pressed = slice_of("{halves}\npress a turned {degrees} into round\nkeep 1mm of a")
   ring = "b = rod red 5mm\ncut b into 6\nb = ring 6 b around a turned {degrees}"
   middle = slice_of("{halves}\n{ring}\nkeep 1mm of b").inside[6]
   for cane in [pressed, middle] {
     rightward = centroid(cane.inside[4].outline) - centroid(cane.inside[3].outline)
     expect angle_of(rightward).to_degrees().is_near(-F64(degrees), 0.1)
+  }
+}
+
+type Turn = Int where -360 <= it <= 360
+
+fn centers_of_regions(cane: Section) -> List<Point> {
+  [centroid(cane.outline)] + cane.inside.flat_map(part => centers_of_regions(part))
+}
+
+test "any piece can be turned before or after it's made round" (sample: Sample, degrees: Turn) {
+  (steps, keep) = (sample.steps(), "keep 1mm of a")
+  expected = slice_of("{steps}press a into round\n{keep} turned {degrees}")
+  pressed = slice_of("{steps}press a turned {degrees} into round\n{keep}")
+  ring = "b = rod red 5mm\ncut b into 2\na = ring 2 b around a turned {degrees}"
+  middle = slice_of("{steps}{ring}\n{keep}").inside[2]
+  centers = centers_of_regions(expected)
+  for cane in [pressed, middle] {
+    for at, center in centers_of_regions(cane) {
+      expect (center - centers[at]).length() < 0.0005 * expected.width()
+    }
   }
 }
 

@@ -50,6 +50,57 @@ test "the tip of a shape keeps pointing the same way" {
   expect angle_of(warp.apply([point(0.5, 0.0)])[0]).abs() < 1e-6
 }
 
+type Elongation = Int where 1 <= it <= 10_000
+
+// Makes an outline wider and lower, and keeps its area.
+fn flattened(outline: [Point], times: Elongation) -> Polygon {
+  factor = F64(times).sqrt()
+  outline.map(corner => point(corner.x * factor, corner.y / factor))
+}
+
+test "any outline can be turned before or after it's pressed round" (
+  shape: Shape,
+  slant: Degrees,
+  elongation: Elongation,
+  degrees: Degrees,
+  spot: Spot,
+) {
+  (source, round) =
+    (flattened(turned(shape.outline(1.0), slant), elongation), Shape.round.outline(1.0))
+  clay = [spot.within(source)]
+  pressed_first = turned(Warp.between_outlines(source, round).apply(clay), degrees)[0]
+  turned_first = Warp.between_outlines(turned(source, degrees), round).apply(turned(clay, degrees))
+
+  // This is about a twentieth of a degree.
+  expect (turned_first[0] - pressed_first).length() <= 0.001 * pressed_first.length()
+}
+
+// Returns the directions of an outline's lines of symmetry that are multiples of 15 degrees.
+fn mirror_lines(outline: [Point]) -> List<Degrees> {
+  List<Degrees>.filled_by(24, at => 15 * at).filter(degrees => {
+    level = turned(outline, (360 - degrees) % 360)
+    level.all(p => level.any(other => (other - point(p.x, -p.y)).length() < 1e-9))
+  })
+}
+
+test "clay stays on any line about which both outlines are symmetric" (
+  from: Shape,
+  elongation: Elongation,
+  to: Shape,
+) {
+  (source, target) = (flattened(from.outline(1.0), elongation), to.outline(1.0))
+  (source_lines, target_lines) = (mirror_lines(source), mirror_lines(target))
+  expect source_lines.has(90) and target_lines.has(90)
+  for source_line in source_lines {
+    for line in target_lines {
+      warp = Warp.between_outlines(turned(source, (line - source_line).floor_mod(360)), target)
+      heading = direction(F64(line).to_radians())
+      moved = warp.apply([heading.scale(1e-4)])[0]
+      expect (moved.scale(1.0 / moved.length()) - heading).length() < 0.001
+    }
+  }
+}
+
 test "a square that's pressed round and back has no extra corners" {
   (square, round) = (Shape.square.outline(1.0), Shape.round.outline(1.0))
   there = Warp.between_outlines(square, round).apply(square)
