@@ -17,10 +17,12 @@
 10. Every weight that I'm told to weigh out is one that my scale can show.
 11. A recipe with no `scale` line gives just what it did before `scale` was added to the language.
 12. Clearing away old stages never removes a file that the program didn't draw.
+13. Turning a piece and pressing it round gives the same pattern in either order, within a degree.
 
 ## Other rules
 - A unit of clay is one cubic millimeter, so that rounding to whole units never shows in a pattern.
 - Only stretching ruins the ends. Pressing keeps a cane's area, and so its length.
+- If a piece, once turned, and the shape that it's pressed or squeezed into are symmetric about the same line, clay on that line stays on it.
 - A rod or a wrap is a detail, and it's too thin when its thinnest copy is thinner than the recipe's `finest`. A wrap is judged at its thinnest spot, however short that is. A rod is judged as a whole, and its tips count against it.
 - A wrap's thickness is the least distance between its inner and outer edges. A rod's or a blend's is the short side of a rectangle with its area and perimeter, or its diameter if it's more compact than that, but never more than the largest circle that's found to fit inside it. Both are rounded to 0.001 mm, with halves going down, and a detail of exactly `finest` survives.
 - Packing, and the bands within a blend, aren't details. A wrap is one even if it lies against its own color.

@@ -102,5 +102,6 @@ For every rule, reading the recipe, accepting a good one, printing the worksheet
 12. **Clearing away old stages never removes a file that the program didn't draw.** That goes by the mark.
     - Proved: the program removes a file only after the check for the mark has just passed for that name.
     - Only tested: the check itself, on drawings, unmarked pictures, links, folders and pipes, and that marked stages do get removed. Nothing guards a file that another program saves there in the instant between the check and the removal.
+13. **Turning a piece and pressing it round gives the same pattern in either order.** Only tested, on generated outlines and recipes, and on a ring's middle. So is that clay stays on a line about which both the piece and its new shape are symmetric.
 
 The limits in NOTES.md are checked on every run. How real clay flows is only approximated: it's squeezed evenly toward and away from the middle of each piece.

@@ -732,3 +732,47 @@ test "a scale changes no units, lengths or pictures" {
     expect pictures.stage(weighed, at) == pictures.stage(plain, at)
   }
 }
+
+test "turning a piece before it's pressed changes no amounts" with scenarios {
+  check_worksheet(
+    """
+      color white #ffffff
+      color red #cc2233
+      color pink #ec6f9a
+      r = rod red 10mm
+      w = rod white 10mm
+      cut r into 4
+      cut w into 4
+      a = row 4 r, 4 w
+      press a turned 15 into round
+      keep 100mm of a
+      """,
+    """
+      100 mm of a, 28.28 mm across
+
+      Clay, in units of 1 cubic mm (1,000 units are 1 ml)
+        Color   Start    Cane  Scrap  Leftovers  Of the slice  As a ball
+        white  31,428  31,428      0          0         50.0%    39.2 mm
+        red    31,428  31,428      0          0         50.0%    39.2 mm
+        Total  62,856  62,856      0          0
+
+      Steps
+         1. r = rod red 10mm
+            Roll 31,428 red into a rod 10 mm across and 400 mm long.
+         2. w = rod white 10mm
+            Roll 31,428 white into a rod 10 mm across and 400 mm long.
+         3. cut r into 4
+            Cut 400 mm into 4 of 100 mm for step 5.
+         4. cut w into 4
+            Cut 400 mm into 4 of 100 mm for step 5.
+         5. a = row 4 r, 4 w
+            Squeeze the pieces together until they're 70.91 mm across and 100 mm long.
+         6. press a turned 15 into round
+            Press it until it's 28.28 mm across and 100 mm long.
+         7. keep 100mm of a
+            The finished cane is 28.28 mm across and 100 mm long.
+
+      No detail gets thinner than 0.1 mm.
+      """,
+  )
+}

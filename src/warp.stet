@@ -4,6 +4,7 @@
 // the same share of its pie as its partner is of the other. A linear map takes each to its partner.
 // Neighbors agree along their common spoke, and all of them scale areas alike, so the whole map is
 // continuous and keeps every share exactly, apart from the rounding of floats.
+import math { tau }
 import ./geometry { Point, Polygon, angle_of, area, next_corner, point }
 
 // Spokes that are closer than this share of the pie count as one, since the linear map of a thinner
@@ -61,16 +62,23 @@ pub fn Rim.place_toward(self, ray: Point) -> F64 {
   panic("a closed rim surrounds the origin")
 }
 
-// Returns the place that would face left if the rim's area were spread evenly around the origin.
-// Lining up two rims there keeps a picture upright, even if its shape is lopsided.
-fn Rim.balanced_start(self) -> F64 {
-  left = @place_toward(point(-1.0, 0.0))
-  var lead = 0.0
-  for at, ray in [point(0.0, -1.0), point(1.0, 0.0), point(0.0, 1.0)] {
-    lead += (@place_toward(ray) - left).floor_mod(1.0) - F64(at + 1) / 4.0
+// Returns the angle of a spoke, averaged over the area that it sweeps. Angles count on from the
+// first corner's, and don't wrap around.
+fn Rim.mean_angle(self) -> F64 {
+  var angle = angle_of(@corners[0]), mean = 0.0
+  for at in 1..@corners.size {
+    (start, end) = (@corners[at - 1], @corners[at])
+    side = end - start
+    sweep = start.cross(side).atan2(start.dot(end))
+
+    // A spoke sweeps area evenly along a side. This is the integral of its angle from `start`.
+    growth = (end.length() / start.length()).ln()
+    past_start = (end.dot(side) * sweep - start.cross(side) * growth) / side.length_squared()
+    mean += (angle + past_start) * (@swept[at] - @swept[at - 1])
+    angle += sweep
   }
 
-  left + lead / 4.0
+  mean
 }
 
 data Spoke { from: Point, to: Point, angle: F64 }
@@ -81,7 +89,10 @@ pub type Warp { spokes: List<Spoke> }
 pub fn Warp.between_outlines(from: [Point], to: [Point]) -> Warp {
   (source, target) = (Rim.around(from), Rim.around(to))
   seam = source.place_toward(point(-1.0, 0.0))
-  shift = target.balanced_start() - source.balanced_start()
+
+  // The rims are lined up so that on average the clay doesn't turn. That favors no direction, so a
+  // picture keeps its lean, however long or lopsided either outline is.
+  shift = (source.mean_angle() - target.mean_angle()) / tau
   Warp.between_paths(source.part(seam, 1.0), target.part(seam + shift, 1.0))
 }
 
