@@ -75,6 +75,13 @@ test "a rod's length is the least that has the volume" (a: Width, b: Width, orde
   expect first_length(steps) == volume.ceil_div(wide.units * wide.units) + 10
 }
 
+test "a spare piece is short, whether I press or stretch first" {
+  (press, stretch) = ("p = press a into square\n", "s = stretch a to 2mm\n")
+  uses = each("{press}{stretch}", "{stretch}{press}")
+  plan = make("{palette}a = rod red 10mm\ncut a into 3\n{uses}b = row p, s\nkeep 200mm of b")
+  expect plan.lengths[1] == 200 + 18 + 18 and plan.accounts[0].start == 18_543
+}
+
 fn blamed(steps: Str) -> List<(Size, Size, Size)> {
   make(palette + steps).warnings.map(w => (w.reading.detail, w.step, w.reading.microns))
 }
