@@ -71,7 +71,14 @@ pub spec fn covers(link: Link, length: Int, wanted: Int) -> Bool {
 // All the pieces that are cut from a step's result, end to end, in millimeters.
 pub spec fn demand(link: Link, lengths: [Length]) -> Int {
   link.takers.sum(taker => length_at(lengths, taker))
-    + link.spare * length_at(lengths, link.takers.first() else -1)
+    + link.spare * shortest_piece(link.takers, lengths)
+}
+
+pub spec fn shortest_piece(takers: [Size], lengths: [Length]) -> Int {
+  claim every taker in takers { result <= length_at(lengths, taker) }
+  claim takers.size == 0 or any taker in takers { result == length_at(lengths, taker) }
+
+  takers.map(taker => length_at(lengths, taker)).min() else 0
 }
 
 pub spec fn length_at(lengths: [Length], step: Int) -> Int {

@@ -5,8 +5,8 @@ import ./bench { Stage }
 import ./blame { Reading, Warning, blames_the_first_step }
 import ./ledger { Account, most_units }
 import ./lengths {
-  Gain, Length, Link, in_picometers, is_rounded_down, just_covers, length_at, no_gain, squared,
-  would_make,
+  Gain, Length, Link, in_picometers, is_rounded_down, just_covers, length_at, no_gain,
+  shortest_piece, squared, would_make,
 }
 import ./recipe { Recipe }
 import ./routing { adds_what_is_named, takes_what_is_named, uses_each_piece_once }
@@ -39,7 +39,7 @@ type Pattern { recipe: read Recipe, stages: [Stage], links: [Link] }
 // All the pieces that are cut from a stage, end to end, in millimeters.
 spec fn cut_from(stage: Stage, needed: [Length]) -> Int {
   stage.takers.sum(taker => length_at(needed, taker))
-    + stage.spare * length_at(needed, stage.takers.first() else -1)
+    + stage.spare * shortest_piece(stage.takers, needed)
 }
 
 // What's between a stretch's ruined ends has the volume of the cane that's wanted from it. With a

@@ -82,6 +82,37 @@ test "a spare piece is short, whether I press or stretch first" {
   expect plan.lengths[1] == 200 + 18 + 18 and plan.accounts[0].start == 18_543
 }
 
+type Narrower = Int where 1 <= it <= 9
+type Few = Int where 0 <= it <= 3
+type Use = press | wrap | stretch(Narrower) | recut(Few)
+
+fn Use.line(self, name: Str) -> Text {
+  match self {
+    :press => "{name} = press a into square\n"
+    :wrap => "{name} = wrap a in blue 1mm\n"
+    :stretch(width) => "{name} = stretch a to {width}mm\n"
+    :recut(more) => "{name} = cut a into {2 + more}\n"
+  }
+}
+
+test "the clay is the same whichever piece of a cut is used first" (
+  pieces: [Use; 4],
+  spare: Few,
+  more: u8,
+) {
+  start = "{palette}scale 0.1g\na = rod red 10mm\ncut a into {4 + spare}\n"
+  end = "b = row p0, p1, p2, p3\nkeep {Int(more) + 1}mm of b"
+  var lines = List.filled_by(4, at => pieces[at].line("p{at}"))
+  written = make("{start}{lines.join("")}{end}")
+  for first in 1..4 {
+    lines.swap(0, first)
+    reordered = make("{start}{lines.join("")}{end}")
+    expect reordered.accounts.map(account => account.start)
+      == written.accounts.map(account => account.start)
+    expect reordered.weighing == written.weighing
+  }
+}
+
 fn blamed(steps: Str) -> List<(Size, Size, Size)> {
   make(palette + steps).warnings.map(w => (w.reading.detail, w.step, w.reading.microns))
 }
