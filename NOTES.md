@@ -18,6 +18,7 @@
 11. A recipe with no `scale` line gives just what it did before `scale` was added to the language.
 12. Clearing away old stages never removes a file that the program didn't draw.
 13. Turning a piece and pressing it round gives the same pattern in either order, within a degree.
+14. I'm asked for the same clay whichever piece of a cut I use first.
 
 ## Other rules
 - A unit of clay is one cubic millimeter, so that rounding to whole units never shows in a pattern.
@@ -27,7 +28,8 @@
 - A wrap's thickness is the least distance between its inner and outer edges. A rod's or a blend's is the short side of a rectangle with its area and perimeter, or its diameter if it's more compact than that, but never more than the largest circle that's found to fit inside it. Both are rounded to 0.001 mm, with halves going down, and a detail of exactly `finest` survives.
 - Packing, and the bands within a blend, aren't details. A wrap is one even if it lies against its own color.
 - A detail that's too thin stays in the pictures and the amounts. It's reported even if a later step thickens it.
-- A spare piece is as long as the first piece that's used from the same cut.
+- A spare piece is as long as the shortest piece that's used from the same cut.
+- A cut's units are shared out from its shortest piece to its longest, each to the nearest unit, and the spare gets the rest. Pieces of one length go in the recipe's order, so swapping those can still move an odd unit among the cane, the scrap and the leftovers.
 - A cane that never goes into the one that's kept is a mistake, since it has no length to work back from. So are a stretch that doesn't narrow a cane, and a bundle of one piece.
 - A circle is drawn with 96 sides, so a round rod's amount is 0.04% generous. Each amount is rounded up to a whole unit, and the size of its ball or sheet up to 0.1 mm.
 - A name is a letter of any alphabet, and then letters, digits, `-` and `_`. Combining marks are refused.

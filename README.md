@@ -44,7 +44,7 @@ You give sizes across the cane, and only one length: how much to keep.
 | `wrap a in pink 1mm` | Wraps it in a sheet that thick. |
 | `press a into square` | Also `round`, `triangle`, `hexagon`, `petal`, `leaf`, or `wedge 6` for a sixth of a circle. Tips point down. |
 | `stretch a to 5mm` | Stretches it until the larger of its width and height is that. |
-| `cut a into 6` | Cuts it into pieces, each as long as the step that uses it needs. |
+| `cut a into 6` | Cuts it into pieces, each as long as the step that uses it needs. A spare piece is as long as the shortest that's used. |
 | `b = row a, c` | Squeezes pieces into a block, from left to right. `stack` goes from top to bottom. |
 | `b = ring 6 a` | Squeezes pieces into a circle, clockwise from the top, with their bottoms facing in. Add `around c` for a middle. Then add `packed with pink` to keep their shapes and fill the gaps. |
 | `keep 100mm of b` | Ends the recipe. |
@@ -103,5 +103,8 @@ For every rule, reading the recipe, accepting a good one, printing the worksheet
     - Proved: the program removes a file only after the check for the mark has just passed for that name.
     - Only tested: the check itself, on drawings, unmarked pictures, links, folders and pipes, and that marked stages do get removed. Nothing guards a file that another program saves there in the instant between the check and the removal.
 13. **Turning a piece and pressing it round gives the same pattern in either order.** Only tested, on generated outlines and recipes, and on a ring's middle. So is that clay stays on a line about which both the piece and its new shape are symmetric.
+14. **You're asked for the same clay whichever piece of a cut you use first.**
+    - Proved: a cut allows each spare piece the length of the shortest piece that's used from it.
+    - Only tested: that the units that you start with, and the weights, are the same when a recipe's lines are reordered.
 
 The limits in NOTES.md are checked on every run. How real clay flows is only approximated: it's squeezed evenly toward and away from the middle of each piece.

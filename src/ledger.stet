@@ -42,7 +42,9 @@ pub fn account_for(links: [Link], lengths: [Length], added: [Size]) -> Account {
 
     var units_left = held - trimmed
     var length_left = (lengths[at] - 2 * link.ruined_end) * link.gain.to
-    for taker in link.takers {
+
+    // Each piece is rounded, so going in the recipe's order would let that order move a unit.
+    for taker in link.takers.sorted_by(later => lengths[later]) {
       invariant units_left >= 0 and start == waiting.sum() + scrap + leftovers + units_left
 
       piece = portion(units_left, lengths[taker] * link.gain.from, length_left)

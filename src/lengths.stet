@@ -51,7 +51,7 @@ pub data Link {
   ruined_end: Size,  // This much is lost at each end, measured before the gain.
   gain: Gain,
   takers: List<Size>,  // The later step that takes each piece.
-  spare: Size,         // How many more pieces are cut, each as long as the first.
+  spare: Size,         // How many more pieces are cut, each as long as the shortest.
 }
 
 pub data TooLong { step: Size }
@@ -151,9 +151,16 @@ pub fn Link.total_cut(self, lengths: [Length]) -> Int {
   require @takers.size > 0, every taker in @takers { taker < lengths.size }
   claim result == demand(self, lengths) and result >= 1
 
-  var total = @spare * lengths[@takers[0]]
+  var total = @spare * @spare_length(lengths)
   for taker in @takers { total += lengths[taker] }
   total
+}
+
+pub fn Link.spare_length(self, lengths: [Length]) -> Length {
+  require @takers.size > 0, every taker in @takers { taker < lengths.size }
+  claim result == shortest_piece(@takers, lengths)
+
+  lengths[@takers.min_by(taker => lengths[taker]) else never]
 }
 
 // Returns the least length that yields `wanted`, or none if that's over the limit.

@@ -11,7 +11,7 @@ test "halving a cane's width needs a quarter of the length, and the ruined ends"
 test "a cut provides for each piece, including the spare ones" {
   quartering = Link { ruined_end: 0, gain: Gain { from: 1, to: 16 }, takers: [3], spare: 0 }
   links = [plain([1]), plain([3, 2, 3], spare: 2), quartering]
-  expect work_backward(links, 32) == [130, 130, 2, 32]
+  expect work_backward(links, 32) == [70, 70, 2, 32]
 }
 
 test "only a cane over the limit is refused" {

@@ -776,3 +776,41 @@ test "turning a piece before it's pressed changes no amounts" with scenarios {
       """,
   )
 }
+
+test "a spare piece is short even if a long one is used first" with scenarios {
+  check_worksheet(
+    """
+      color red #cc2233
+      a = rod red 10mm
+      cut a into 3
+      p = press a into square
+      s = stretch a to 2mm
+      b = row p, s
+      keep 200mm of b
+      """,
+    """
+      200 mm of b, 9.51 mm across
+
+      Clay, in units of 1 cubic mm (1,000 units are 1 ml)
+        Color   Start    Cane  Scrap  Leftovers  Of the slice  As a ball
+        red    18,543  16,343    786      1,414        100.0%    32.9 mm
+        Total  18,543  16,343    786      1,414
+
+      Steps
+         1. a = rod red 10mm
+            Roll 18,543 red into a rod 10 mm across and 236 mm long.
+         2. cut a into 3
+            Cut 236 mm into 1 of 200 mm for step 3, 1 of 18 mm for step 4, 1 of 18 mm to spare.
+         3. p = press a into square
+            Press it until it's 8.86 mm across and 200 mm long.
+         4. s = stretch a to 2mm
+            Stretch 18 mm to about 450 mm, and cut out the middle 200 mm.
+         5. b = row p, s
+            Squeeze the pieces together until they're 9.51 mm across and 200 mm long.
+         6. keep 200mm of b
+            The finished cane is 9.51 mm across and 200 mm long.
+
+      No detail gets thinner than 0.1 mm.
+      """,
+  )
+}

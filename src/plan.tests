@@ -110,6 +110,9 @@ test "the clay is the same whichever piece of a cut is used first" (
     expect reordered.accounts.map(account => account.start)
       == written.accounts.map(account => account.start)
     expect reordered.weighing == written.weighing
+
+    // Only pieces of one length can trade an odd unit.
+    if Set.of(written.lengths[2..6]).size == 4 { expect reordered.accounts == written.accounts }
   }
 }
 

@@ -159,7 +159,7 @@ fn pieces(plan: Plan, at: Size) -> Text {
   var parts =
     counts.map((taker, count) => { "{count} of {plan.lengths[taker]} mm for step {taker + 1}" })
   if link.spare > 0 {
-    parts.push("{link.spare} of {plan.lengths[link.takers[0]]} mm to spare")
+    parts.push("{link.spare} of {link.spare_length(plan.lengths)} mm to spare")
   }
 
   parts.join(", ")
