@@ -372,6 +372,12 @@ test "`keep most` isn't stopped by a mixed color that's between two notches of t
   expect most_of("{shelf}\na = rod blue 10mm") == (107, "red")
 }
 
+test "`keep most` is the same for a mix in larger numbers" {
+  parts = each("3 white, 1 red", "75 white, 25 red")
+  shelf = "scale 0.1g\nhave 2.6g of red\nmix blue from {parts}"
+  expect most_of("{shelf}\na = rod blue 10mm") == (101, "red")
+}
+
 // Returns the colors that are short when a length is written out, or none if that's refused.
 fn short_when_written(steps: Str, pantry: Pantry, order: Int) -> Text? {
   plan = make(pantry.recipe(steps, "{order}mm")) catch Mistake(_) { return none }
