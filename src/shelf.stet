@@ -3,10 +3,10 @@ part proofs/shelf
 
 import ./section { ColorId }
 import ./weights {
-  adds_no_more, all_parts, are_in_order, can_show, can_show_all, in_steps, is_balanced, is_short,
-  just_makes_up, left_after, made_by, meets_each_need, meets_need, need_of, never_runs_out,
-  no_mix_is_short, notch_of, part_for, parts_of, rounded_up, rounded_weight, too_much_spare,
-  used_by, weighable_stock,
+  adds_no_more, all_parts, are_in_order, can_show, can_show_all, in_steps, is_balanced,
+  is_in_lowest_terms, is_least_part, is_short, just_makes_up, left_after, made_by, meets_each_need,
+  meets_need, need_of, never_runs_out, no_mix_is_short, notch_of, parts_of, rounded_weight, used_by,
+  weighable_stock,
 }
 
 pub type Grams = Decimal(2)
@@ -45,6 +45,7 @@ pub data Weighing {
 pub fn Mix.new(color: ColorId, written: [Ingredient]) -> Mix {
   require not written.is_empty()
   claim result.color == color and result.ingredients.size == written.size
+  claim is_in_lowest_terms(result)
   claim every at, ingredient in result.ingredients {
     ingredient.color == written[at].color and ingredient.parts * result.factor == written[at].parts
   }
@@ -175,16 +176,10 @@ fn Shelf.weighable(self, color: ColorId) -> Grams {
 // scale one by one would change the color, so it's the part in lowest terms that's rounded.
 fn Shelf.part_to_make(self, mix: Mix, lacking: Grams) -> Grams {
   require lacking >= 0
-  claim result.units == part_for(self, mix, lacking.units)
-  claim result >= 0
-    and 0 <= result.units * all_parts(mix) - lacking.units < too_much_spare(self, mix)
+  claim result >= 0 and is_least_part(self, mix, result.units, lacking.units)
 
   written_part = lacking.div(mix.total_parts() * mix.factor, :ceiling)
   part = (written_part.units * mix.factor).round_up(@notch())
-  spec written_parts = all_parts(mix) * mix.factor
-  prove written_parts >= 1
-  prove written_part.units == (lacking.units + written_parts - 1) / written_parts
-  prove part == rounded_up(written_part.units * mix.factor, notch_of(self))
   Grams.units(part)
 }
 

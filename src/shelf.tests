@@ -87,6 +87,23 @@ test "each ingredient is just rounded up, wherever that keeps the proportions" (
   expect (weighed == rounded) == (rounded[0] * second == rounded[1] * first)
 }
 
+type Multiplier = Int where 1 <= it <= 83
+
+test "a batch is the smallest that a plain search finds, in whatever numbers it's written" (
+  notches: u8,
+  scale: Scale?,
+  first: FewParts,
+  second: FewParts,
+  times: Multiplier,
+) {
+  // This counts up the first ingredient, in notches, until the second is whole and they're enough.
+  var count = 0
+  while count * second % first != 0 or count + count * second / first < notches { count += 1 }
+  notch = scale?.units else 1
+  weighed = batch_for(Int(notches) * notch, scale, first * times, second * times)
+  expect weighed.map(weight => weight.units) == [count * notch, count * second / first * notch]
+}
+
 test "a mixed color comes from the shelf only as far as the scale can show" {
   pink = mix_of(2, [(1, 0), (1, 1)])
   cases: List<(Stock, List<Grams>)> = [

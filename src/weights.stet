@@ -55,27 +55,27 @@ pub spec fn weighable_stock(shelf: Shelf, color: ColorId) -> Int {
   (shelf.stock.get(color)?.units else 0) / notch_of(shelf) * notch_of(shelf)
 }
 
-// The recipe's own part is the fewest hundredths that make what's lacking. The part in lowest terms
-// is `factor` of those, rounded up to the scale.
-pub spec fn part_for(shelf: Shelf, mix: Mix, lacking: Int) -> Int {
-  written_parts = all_parts(mix) * mix.factor
-  if written_parts < 1 { return 0 }
-  rounded_up((lacking + written_parts - 1) / written_parts * mix.factor, notch_of(shelf))
+// No number above 1 divides all of the parts.
+pub spec fn is_in_lowest_terms(mix: Mix) -> Bool {
+  every divisor: Int {
+    if divisor > 1 {
+      any ingredient in mix.ingredients { ingredient.parts % divisor != 0 }
+    }
+  }
 }
 
-// With no scale, this is a hundredth for each of the recipe's parts. A scale adds less than a notch
-// for each part in lowest terms.
-pub spec fn too_much_spare(shelf: Shelf, mix: Mix) -> Int {
-  all_parts(mix) * (mix.factor + notch_of(shelf) - 1)
+// The scale can show the part, it makes what's lacking, and a notch less wouldn't.
+pub spec fn is_least_part(shelf: Shelf, mix: Mix, part: Int, lacking: Int) -> Bool {
+  can_show(shelf, part)
+    and (part - notch_of(shelf)) * all_parts(mix) < lacking <= part * all_parts(mix)
 }
 
 // The shelf gives what it can, and the batch makes the rest.
 pub spec fn just_makes_up(shelf: Shelf, batch: Batch, need: Int, taken: Grams) -> Bool {
   taken.units == min(need, weighable_stock(shelf, batch.mix.color))
-    and batch.part.units == part_for(shelf, batch.mix, need - taken.units)
+    and is_least_part(shelf, batch.mix, batch.part.units, need - taken.units)
     and batch.part >= 0
     and taken.units + batch.part.units * all_parts(batch.mix) == need + batch.spare.units
-    and 0 <= batch.spare.units < too_much_spare(shelf, batch.mix)
 }
 
 pub spec fn is_short(shelf: Shelf, taken: [Grams], color: ColorId) -> Bool {
