@@ -18,7 +18,7 @@
 11. A recipe with no `scale` line gives just what it did before `scale` was added to the language.
 12. Clearing away old stages never removes a file that the program didn't draw.
 13. Turning a piece and pressing it round gives the same pattern in either order, within a degree.
-14. I'm asked for the same clay whichever piece of a cut I use first.
+14. I'm asked for the same clay whichever piece of a cut I use first, and whatever numbers I write a mix's proportions in.
 
 ## Other rules
 - A unit of clay is one cubic millimeter, so that rounding to whole units never shows in a pattern.
@@ -36,7 +36,7 @@
 - Weights are printed only if the recipe has a `density`, `scale`, `have` or `mix` line. Each color that a step adds is weighed once: its units there, times the density, over 1,000, rounded up to a multiple of the `scale`, or of 0.01 g without one. A color's need is the sum of its weights in all steps and mixes.
 - A `scale` is from 0.01 g to 10 g, and the shelf's heading names it. Weights keep two decimals. What I have isn't rounded, so what's left or short needn't be a multiple.
 - An unmixed color's whole need is taken from the shelf, and is short if it's more than I have. That's only a warning. Without a `have` line, an unmixed color is unlimited, and there's none of a mixed one.
-- A mixed color comes from the shelf as far as that goes in multiples of the `scale`, and the rest is mixed in one batch. One part is the fewest hundredths of a gram that make the batch enough. With a `scale`, that batch then grows as little as it can for every ingredient to be a multiple, in exactly the same proportions. What's over is spare, and isn't in the table of units, which counts the clay that goes into steps.
+- A mixed color comes from the shelf as far as that goes in multiples of the `scale`, and the rest is mixed in one batch. That's the smallest that's enough, has exactly its proportions, and has every ingredient a multiple of the `scale`, or of 0.01 g without one. What's over is spare, and isn't in the table of units, which counts the clay that goes into steps.
 - A recipe has at most one `density` and one `scale`, and one `have` and one `mix` for each color. A color can't be mixed from itself, or after it has been an ingredient.
 - `keep most` keeps the greatest whole length at which no color is short and no limit is passed. The worksheet names the colors that a millimeter more would run short of, unless that millimeter would pass a limit. The pictures are as if I had written the number, even in the last step's caption.
 - `keep most` is refused if none of the unmixed colors in the cane, directly or through mixes, has a `have` line, or if even 1 mm is short. If 1 mm passes a limit, it's refused as `keep 1mm` would be.

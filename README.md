@@ -60,7 +60,7 @@ Clay is counted in units of one cubic millimeter. *Scrap* is the ruined ends. *L
 
 With a `density`, `scale`, `have` or `mix` line, the worksheet also gives each amount in grams, rounded up to 0.01 g, and lists what to take from the shelf. These lines go anywhere before `keep`, after the colors that they name. Being short of a color is only a warning.
 
-A mixed color comes from the shelf as far as that goes, and the rest is mixed in one batch. Make the batches in the order printed. Each part is a whole number of hundredths of a gram, so a batch can have a little to spare.
+A mixed color comes from the shelf as far as that goes, and the rest is mixed in one batch. Make the batches in the order printed. Each is the smallest that's enough and has exactly your proportions in whole hundredths of a gram, so it can have a little to spare. `75 white, 25 red` is the same mix as `3 white, 1 red`.
 
 With a `scale` line, each amount in a step, each ingredient and each amount taken from the shelf is a multiple of what your scale reads, and what's left, what's short and `keep most` go by those weights. They're rounded up, but for two things:
 - A batch keeps its exact proportions. If rounding up each ingredient would change them, it grows to the next size that your scale can show. On a coarse scale, a mix such as `100 white, 1 red` can leave a lot to spare.
@@ -92,8 +92,8 @@ For every rule, reading the recipe, accepting a good one, printing the worksheet
    - Proved, exactly. So is that a color's weight in a step is its units there times the density, rounded up to a multiple of the `scale`, or of 0.01 g.
 8. **Unless you're warned, you can weigh everything out.**
    - Proved: what's taken from the shelf is enough for each batch in its turn, and then for all the steps. A color is listed as short just when more is taken than its `have` line gives. A mixed color is never short, though its ingredients can be. It comes from the shelf as far as the scale can show, and its batch makes the rest.
-   - Only tested: that a printed batch has exactly your proportions, and that a `scale` makes it no larger than NOTES.md says.
-9. **`keep most` never needs more than you have, and no longer cane is possible.** That goes by the worksheet's rounded weights and batches, so you might get more by mixing a smaller batch. For example, `3 white, 1 red` can make more cane than `75 white, 25 red`.
+   - Only tested: that a printed batch has exactly your proportions.
+9. **`keep most` never needs more than you have, and no longer cane is possible.** That goes by the worksheet's rounded weights and batches.
    - Proved: no color is short. At every greater length, and not just the next, the same calculation finds a color short or passes a limit.
    - Only tested: that a limit is reported only when one is passed, and that you get the same plan and pictures as if you had written the length. So are the list of colors that a millimeter more would run short of, and the cases in which `keep most` is refused.
 10. **Your scale can show every weight that you weigh out.**
@@ -103,8 +103,8 @@ For every rule, reading the recipe, accepting a good one, printing the worksheet
     - Proved: the program removes a file only after the check for the mark has just passed for that name.
     - Only tested: the check itself, on drawings, unmarked pictures, links, folders and pipes, and that marked stages do get removed. Nothing guards a file that another program saves there in the instant between the check and the removal.
 13. **Turning a piece and pressing it round gives the same pattern in either order.** Only tested, on generated outlines and recipes, and on a ring's middle. So is that clay stays on a line about which both the piece and its new shape are symmetric.
-14. **You're asked for the same clay whichever piece of a cut you use first.**
-    - Proved: a cut allows each spare piece the length of the shortest piece that's used from it.
-    - Only tested: that the units that you start with, and the weights, are the same when a recipe's lines are reordered.
+14. **You're asked for the same clay whichever piece of a cut you use first, and whatever numbers you write a mix in.**
+    - Proved: a cut allows each spare piece the length of the shortest piece that's used from it. A mix is put in its lowest terms, in the same proportions. One of those parts weighs the least multiple of the `scale`, or of 0.01 g, that makes the batch enough.
+    - Only tested: that the units that you start with, and the weights, are the same when a recipe's lines are reordered or a mix's numbers are multiplied. So is that no smaller batch could be weighed, which is compared with a plain search.
 
 The limits in NOTES.md are checked on every run. How real clay flows is only approximated: it's squeezed evenly toward and away from the middle of each piece.

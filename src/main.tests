@@ -814,3 +814,84 @@ test "a spare piece is short even if a long one is used first" with scenarios {
       """,
   )
 }
+
+test "`keep most` makes as much of a mix that's written in large numbers" with scenarios {
+  check_worksheet(
+    """
+      color white #ffffff
+      color red #cc2233
+      color pink #ec6f9a
+      scale 0.1g
+      have 2.6g of red
+      mix pink from 75 white, 25 red
+      a = rod pink 10mm
+      keep most of a
+      """,
+    """
+      101 mm of a, 10 mm across
+
+      Clay, in units of 1 cubic mm (1,000 units are 1 ml)
+        Color  Start   Cane  Scrap  Leftovers  Of the slice  As a ball
+        pink   7,936  7,936      0          0        100.0%    24.8 mm
+        Total  7,936  7,936      0          0
+
+      From the shelf, at 1.30 g per ml, weighed to 0.10 g
+        white: 7.80 g.
+        red: 2.60 g of 2.60 g, which leaves 0.00 g.
+
+      Mixes
+        pink: 7.80 g white + 2.60 g red makes 10.40 g, with 0.00 g to spare.
+
+      Steps
+         1. a = rod pink 10mm
+            Roll 7,936 pink (10.40 g) into a rod 10 mm across and 101 mm long.
+         2. keep most of a
+            The finished cane is 10 mm across and 101 mm long.
+
+      No detail gets thinner than 0.1 mm.
+
+      A millimeter more would run short of red.
+      """,
+  )
+}
+
+test "mixes in large numbers have the smallest batches with no scale" with scenarios {
+  check_worksheet(
+    """
+      color white #ffffff
+      color red #cc2233
+      color pink #ec6f9a
+      color gold #f6bd3c
+      color peach #f4a07a
+      mix pink from 750 white, 250 red
+      mix peach from 60 gold, 100 pink, 150 white
+      a = rod peach 10mm
+      keep 100mm of a
+      """,
+    """
+      100 mm of a, 10 mm across
+
+      Clay, in units of 1 cubic mm (1,000 units are 1 ml)
+        Color  Start   Cane  Scrap  Leftovers  Of the slice  As a ball
+        peach  7,857  7,857      0          0        100.0%    24.7 mm
+        Total  7,857  7,857      0          0
+
+      From the shelf, at 1.30 g per ml
+        white: 7.44 g.
+        red: 0.83 g.
+        gold: 1.98 g.
+
+      Mixes
+        pink: 2.49 g white + 0.83 g red makes 3.32 g, with 0.02 g to spare.
+        peach: 1.98 g gold + 3.30 g pink + 4.95 g white makes 10.23 g, with 0.01 g to spare.
+
+      Steps
+         1. a = rod peach 10mm
+            Roll 7,857 peach (10.22 g) into a rod 10 mm across and 100 mm long.
+         2. keep 100mm of a
+            The finished cane is 10 mm across and 100 mm long.
+
+      No detail gets thinner than 0.1 mm.
+      """,
+  )
+}

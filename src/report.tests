@@ -267,11 +267,10 @@ fn check_weights(steps: Str, pantry: Pantry, order: Int) {
     on_table.get_or_insert(color, 0) += hundredths(made)
     spare[color] = hundredths(over)
 
-    // No smaller batch that the scale can show is as large as the one for the smallest part.
-    unrounded = (hundredths(made) - hundredths(over)).round_up(total_parts)
+    // The next smaller batch that the scale can show wouldn't be enough.
     var factor = 0
     for (_, parts) in ingredients { factor = factor.gcd(parts) }
-    expect unrounded <= hundredths(made) < unrounded + total_parts / factor * notch
+    expect 0 <= hundredths(over) < total_parts / factor * notch
   }
 
   for row in rows_under(sheet, "Steps") {
@@ -291,6 +290,25 @@ test "a scale of 0.01 g changes only the shelf's heading" (pantry: Pantry, more:
   plain = worksheet(plan.make(Pantry { ..pantry, scale: none }.recipe(samples.quick_steps, kept)))
   fine = worksheet(plan.make(Pantry { ..pantry, scale: 1 }.recipe(samples.quick_steps, kept)))
   expect fine == plain.replace(" g per ml\n", " g per ml, weighed to 0.01 g\n")
+}
+
+type SmallParts = Int where 1 <= it <= 20
+type Multiplier = Int where 2 <= it <= 50
+
+test "the worksheet is the same whatever numbers each mix is written in" (
+  pantry: Pantry,
+  proportions: [([SmallParts; 3], Multiplier); 3],
+  more: u16,
+) {
+  var small = copy pantry, large = copy pantry
+  for at, ([first, second, third], times) in proportions {
+    small.parts[at] = [first, second, third]
+    large.parts[at] = [first * times, second * times, third * times]
+  }
+
+  kept = "{Int(more) + 1}mm"
+  expect worksheet(plan.make(large.recipe(samples.quick_steps, kept)))
+    == worksheet(plan.make(small.recipe(samples.quick_steps, kept)))
 }
 
 fn use_up(edit on_table: Map<Text, Int>, color: Str, weight: Int) {

@@ -3,7 +3,7 @@ part proofs/shelf
 
 import ./section { ColorId }
 import ./weights {
-  adds_no_more, all_parts, are_in_order, can_show, can_show_all, in_steps, is_balanced,
+  adds_no_more, all_parts, are_in_order, can_show, can_show_all, divides_all, in_steps, is_balanced,
   is_in_lowest_terms, is_least_part, is_short, just_makes_up, left_after, made_by, meets_each_need,
   meets_need, need_of, never_runs_out, no_mix_is_short, notch_of, parts_of, rounded_weight, used_by,
   weighable_stock,
@@ -23,8 +23,8 @@ pub type Parts = Int where 1 <= it <= most_parts
 
 pub data Ingredient { color: ColorId, parts: Parts }
 
-// The parts are in lowest terms. Those that the recipe gives are `factor` times as many.
-pub data Mix { color: ColorId, ingredients: List<Ingredient>, factor: Parts }
+// The parts are in lowest terms, so the numbers that the recipe writes them in make no difference.
+pub data Mix { color: ColorId, ingredients: List<Ingredient> }
 
 pub data Shelf {
   density: Density = 1.3,
@@ -47,13 +47,23 @@ pub fn Mix.new(color: ColorId, written: [Ingredient]) -> Mix {
   claim result.color == color and result.ingredients.size == written.size
   claim is_in_lowest_terms(result)
   claim every at, ingredient in result.ingredients {
-    ingredient.color == written[at].color and ingredient.parts * result.factor == written[at].parts
+    ingredient.color == written[at].color
+      and ingredient.parts * written[0].parts == written[at].parts * result.ingredients[0].parts
   }
 
   var factor = written[0].parts
-  for ingredient in written { factor = factor.gcd(ingredient.parts) }
+  for at, ingredient in written {
+    invariant divides_all(factor, written[..at])
+    invariant every divisor: Int {
+      if divides_all(divisor, written) { factor % divisor == 0 }
+    }
+
+    factor = factor.gcd(ingredient.parts)
+  }
+
   ingredients = written.map(given => Ingredient { ..given, parts: given.parts / factor })
-  Mix { color, ingredients, factor }
+  proof dividing_leaves_lowest_terms(written, factor, Mix { color, ingredients })
+  Mix { color, ingredients }
 }
 
 pub fn Mix.total_parts(self) -> Int { @ingredients.sum(ingredient => ingredient.parts) }
@@ -172,15 +182,12 @@ fn Shelf.weighable(self, color: ColorId) -> Grams {
   (@stock.get(color) else 0).div(@notch(), :floor) * @notch()
 }
 
-// One of the recipe's own parts is a whole number of hundredths. Rounding the ingredients to the
-// scale one by one would change the color, so it's the part in lowest terms that's rounded.
+// Rounding the ingredients to the scale one by one would change the color, so the part is rounded.
 fn Shelf.part_to_make(self, mix: Mix, lacking: Grams) -> Grams {
   require lacking >= 0
   claim result >= 0 and is_least_part(self, mix, result.units, lacking.units)
 
-  written_part = lacking.div(mix.total_parts() * mix.factor, :ceiling)
-  part = (written_part.units * mix.factor).round_up(@notch())
-  Grams.units(part)
+  Grams.units(lacking.units.ceil_div(mix.total_parts()).round_up(@notch()))
 }
 
 // Whether any unmixed color that goes into these, directly or through mixes, has a `have` line.

@@ -45,8 +45,8 @@ test "a mixed color comes from the shelf as far as that goes" {
 test "a batch is enough for the steps and for later batches, with their spare" {
   shelf = Shelf { mixes: [mix_of(2, [(2, 0), (2, 1)]), mix_of(3, [(1000, 2), (1, 0)])] }
   weighing = shelf.weigh_out([[0], [0], [1], [1]])
-  expect weighing.batches.map(batch => (batch.part, batch.spare)) == [(5.02, 0.03), (0.01, 10)]
-  expect weighing.taken == [5.03, 5.02, 0, 0]
+  expect weighing.batches.map(batch => (batch.part, batch.spare)) == [(5.01, 0.01), (0.01, 10)]
+  expect weighing.taken == [5.02, 5.01, 0, 0]
 }
 
 // Returns the weights of a batch's two ingredients, when this many hundredths of a gram are needed.
@@ -68,8 +68,8 @@ test "parts with a common factor don't make a batch larger than the scale needs"
 }
 
 test "the finest scale leaves a batch as it is without one" {
-  expect batch_for(1010, none, 2, 2) == [5.06, 5.06]
-  expect batch_for(1010, 0.01, 2, 2) == [5.06, 5.06]
+  expect batch_for(1010, none, 2, 2) == [5.05, 5.05]
+  expect batch_for(1010, 0.01, 2, 2) == [5.05, 5.05]
 }
 
 type FewParts = Int where 1 <= it <= 12

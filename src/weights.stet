@@ -1,7 +1,7 @@
 // What it means for clay to be weighed out properly. The claims in shelf.stet and plan.stet use
 // these terms, and none of this runs. Each Int weight is in hundredths of a gram.
 import ./section { ColorId }
-import ./shelf { Batch, Grams, Mix, Shelf, Weighing }
+import ./shelf { Batch, Grams, Ingredient, Mix, Shelf, Weighing }
 
 // A color is mixed at most once, and only goes into later mixes.
 pub spec fn are_in_order(mixes: [Mix]) -> Bool {
@@ -55,12 +55,13 @@ pub spec fn weighable_stock(shelf: Shelf, color: ColorId) -> Int {
   (shelf.stock.get(color)?.units else 0) / notch_of(shelf) * notch_of(shelf)
 }
 
-// No number above 1 divides all of the parts.
+pub spec fn divides_all(divisor: Int, ingredients: [Ingredient]) -> Bool {
+  divisor >= 1 and every ingredient in ingredients { ingredient.parts % divisor == 0 }
+}
+
 pub spec fn is_in_lowest_terms(mix: Mix) -> Bool {
   every divisor: Int {
-    if divisor > 1 {
-      any ingredient in mix.ingredients { ingredient.parts % divisor != 0 }
-    }
+    if divides_all(divisor, mix.ingredients) { divisor == 1 }
   }
 }
 

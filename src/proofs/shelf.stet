@@ -2,6 +2,29 @@
 // the clay that's added.
 part of shelf
 
+proof fn dividing_leaves_lowest_terms(written: [Ingredient], factor: Int, mix: Mix) {
+  require divides_all(factor, written), mix.ingredients.size == written.size, written.size > 0
+  require every divisor: Int {
+    if divides_all(divisor, written) { factor % divisor == 0 }
+  }
+
+  require every at, given in written { mix.ingredients[at].parts == given.parts / factor }
+  claim is_in_lowest_terms(mix)
+
+  // Any other divisor would make a greater common factor.
+  prove every divisor: Int {
+    if divides_all(divisor, mix.ingredients) { divisor == 1 }
+  } by {
+    prove every at, given in written { given.parts % (factor * divisor) == 0 } by {
+      division_is_unique(given.parts, factor * divisor, mix.ingredients[at].parts / divisor, 0)
+    }
+
+    prove divides_all(factor * divisor, written)
+    prove factor * divisor <= written[0].parts
+    prove factor % (factor * divisor) == 0
+  }
+}
+
 proof fn one_more_batch(
   shelf: Shelf,
   by_step: [Size],
