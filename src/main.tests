@@ -895,3 +895,40 @@ test "mixes in large numbers have the smallest batches with no scale" with scena
       """,
   )
 }
+
+test "a step says what share of a rounded weight to use" with scenarios {
+  check_worksheet(
+    """
+      color white #ffffff
+      color red #cc2233
+      color pink #ec6f9a
+      scale 1g
+      a = rod pink 5mm
+      wrap a in red 0.5mm
+      keep 30mm of a
+      """,
+    """
+      30 mm of a, 6 mm across
+
+      Clay, in units of 1 cubic mm (1,000 units are 1 ml)
+        Color  Start  Cane  Scrap  Leftovers  Of the slice  As a ball
+        red      260   260      0          0         30.6%     8.0 mm
+        pink     590   590      0          0         69.4%    10.5 mm
+        Total    850   850      0          0
+
+      From the shelf, at 1.30 g per ml, weighed to 1.00 g
+        red: 1.00 g.
+        pink: 1.00 g.
+
+      Steps
+         1. a = rod pink 5mm
+            Roll 590 pink (77% of 1.00 g) into a rod 5 mm across and 30 mm long.
+         2. wrap a in red 0.5mm
+            Use 260 red (34% of 1.00 g), as a sheet 17.3 by 30 mm. That makes it 6 mm across and 30 mm long.
+         3. keep 30mm of a
+            The finished cane is 6 mm across and 30 mm long.
+
+      No detail gets thinner than 0.1 mm.
+      """,
+  )
+}
