@@ -276,9 +276,20 @@ fn check_weights(steps: Str, pantry: Pantry, order: Int) {
   for row in rows_under(sheet, "Steps") {
     for at, word in row {
       if not word.starts_with("(") { continue }
-      expect hundredths(word)
-        == (number(row[at - 2]) * pantry.density).ceil_div(1000 * notch) * notch
-      use_up(edit on_table, row[at - 1], hundredths(word))
+      share = word.strip_suffix("%").map(digits => number(digits[1..]))
+      weight = hundredths(if share is none { word } else { row[at + 2] })
+      unrounded = number(row[at - 2]) * pantry.density  // in thousandths of a hundredth
+      expect weight == unrounded.ceil_div(1000 * notch) * notch
+      use_up(edit on_table, row[at - 1], weight)
+
+      // With a scale, what I'm told to put in the cane is enough, and never far too much.
+      one_percent = 10 * weight
+      if share is some(told) {
+        expect pantry.scale is not none and told <= 90 and row[at + 1] == "of"
+        expect (told - 1) * one_percent < unrounded <= told * one_percent
+      } else {
+        expect pantry.scale is none or unrounded > 90 * one_percent
+      }
     }
   }
 
