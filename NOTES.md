@@ -35,6 +35,7 @@
 - A name is a letter of any alphabet, and then letters, digits, `-` and `_`. Combining marks are refused.
 - Weights are printed only if the recipe has a `density`, `scale`, `have` or `mix` line. Each color that a step adds is weighed once: its units there, times the density, over 1,000, rounded up to a multiple of the `scale`, or of 0.01 g without one. A color's need is the sum of its weights in all steps and mixes.
 - A `scale` is from 0.01 g to 10 g, and the shelf's heading names it. Weights keep two decimals. What I have isn't rounded, so what's left or short needn't be a multiple.
+- With a `scale` line, an amount in a step also gives its unrounded weight as a percentage of the printed one, rounded up to a whole number, if that's 90 or less. The whole printed weight still comes from the shelf.
 - An unmixed color's whole need is taken from the shelf, and is short if it's more than I have. That's only a warning. Without a `have` line, an unmixed color is unlimited, and there's none of a mixed one.
 - A mixed color comes from the shelf as far as that goes in multiples of the `scale`, and the rest is mixed in one batch. That's the smallest that's enough, has exactly its proportions, and has every ingredient a multiple of the `scale`, or of 0.01 g without one. What's over is spare, and isn't in the table of units, which counts the clay that goes into steps.
 - A recipe has at most one `density` and one `scale`, and one `have` and one `mix` for each color. A color can't be mixed from itself, or after it has been an ingredient.

@@ -66,6 +66,8 @@ With a `scale` line, each amount in a step, each ingredient and each amount take
 - A batch keeps its exact proportions. If rounding up each ingredient would change them, it grows to the next size that your scale can show. On a coarse scale, a mix such as `100 white, 1 red` can leave a lot to spare.
 - If there's too little of a mixed color on the shelf, you take as much as your scale can show, and the odd bit stays there.
 
+With a `scale` line, a step also tells you if it needs only 90% or less of a rounded weight. For `Use 260 red (34% of 1.00 g)`, weigh out 1 g and use 34% of it, since all of it would spoil the pattern. The percentage is rounded up.
+
 `keep most` needs a `have` line for at least one unmixed color that goes into the cane, directly or through a mix, and enough clay for 1 mm. The worksheet ends with the colors that a millimeter more would run short of, unless that would pass a limit.
 
 ## What's proved, and what's tested
@@ -97,7 +99,8 @@ For every rule, reading the recipe, accepting a good one, printing the worksheet
    - Proved: no color is short. At every greater length, and not just the next, the same calculation finds a color short or passes a limit.
    - Only tested: that a limit is reported only when one is passed, and that you get the same plan and pictures as if you had written the length. So are the list of colors that a millimeter more would run short of, and the cases in which `keep most` is refused.
 10. **Your scale can show every weight that you weigh out.**
-    - Proved: each amount in a step, each ingredient of a batch and each amount taken from the shelf is a multiple of the `scale`.
+    - Proved: each amount in a step, each ingredient of a batch and each amount taken from the shelf is a multiple of the `scale`. The percentage that's worked out for an amount is the least whole one that gives it enough clay.
+    - Only tested: that the worksheet gives that percentage, and just where it should.
 11. **A recipe with no `scale` line gives what it did before `scale` was added.** Only tested, on whole worksheets and generated shelves. So is that a scale changes no units, lengths or pictures for a given length of cane.
 12. **Clearing away old stages never removes a file that the program didn't draw.** That goes by the mark.
     - Proved: the program removes a file only after the check for the mark has just passed for that name.

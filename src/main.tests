@@ -709,7 +709,7 @@ test "a `scale` can come last, and rounds a blend, a wrap, packing and a mix" wi
          3. cut a into 6
             Cut 162 mm into 5 of 27 mm for step 5, 1 of 27 mm to spare.
          4. eye = rod gold 8mm
-            Roll 1,358 gold (2.00 g) into a rod 8 mm across and 27 mm long.
+            Roll 1,358 gold (85% of 2.00 g) into a rod 8 mm across and 27 mm long.
          5. flower = ring 5 a around eye packed with white
             Pack the gaps with 8,218 white (10.50 g). That makes it 37.83 mm across and 27 mm long.
          6. stretch flower to 20mm
@@ -927,6 +927,92 @@ test "a step says what share of a rounded weight to use" with scenarios {
             Use 260 red (34% of 1.00 g), as a sheet 17.3 by 30 mm. That makes it 6 mm across and 30 mm long.
          3. keep 30mm of a
             The finished cane is 6 mm across and 30 mm long.
+
+      No detail gets thinner than 0.1 mm.
+      """,
+  )
+}
+
+test "a blend and packing have their shares too, and a batch has none" with scenarios {
+  check_worksheet(
+    """
+      color white #ffffff
+      color red #cc2233
+      color pink #ec6f9a
+      scale 1g
+      mix pink from 670 white, 330 red
+      a = blend white to pink 4mm
+      cut a into 7
+      b = ring 6 a around a packed with red
+      keep 20mm of b
+      """,
+    """
+      20 mm of b, 12 mm across
+
+      Clay, in units of 1 cubic mm (1,000 units are 1 ml)
+        Color  Start   Cane  Scrap  Leftovers  Of the slice  As a ball
+        white    880    880      0          0         38.9%    11.9 mm
+        red      504    504      0          0         22.3%     9.9 mm
+        pink     880    880      0          0         38.9%    11.9 mm
+        Total  2,264  2,264      0          0
+
+      From the shelf, at 1.30 g per ml, weighed to 1.00 g
+        white: 69.00 g.
+        red: 34.00 g.
+
+      Mixes
+        pink: 67.00 g white + 33.00 g red makes 100.00 g, with 98.00 g to spare.
+
+      Steps
+         1. a = blend white to pink 4mm
+            Blend 880 white (58% of 2.00 g) and 880 pink (58% of 2.00 g), and roll it up 4 mm across and 140 mm long.
+         2. cut a into 7
+            Cut 140 mm into 7 of 20 mm for step 3.
+         3. b = ring 6 a around a packed with red
+            Pack the gaps with 504 red (66% of 1.00 g). That makes it 12 mm across and 20 mm long.
+         4. keep 20mm of b
+            The finished cane is 12 mm across and 20 mm long.
+
+      No detail gets thinner than 0.1 mm.
+      """,
+  )
+}
+
+test "a share is given at 90%, but not at 91%" with scenarios {
+  check_worksheet(
+    """
+      color white #ffffff
+      color red #cc2233
+      color pink #ec6f9a
+      scale 1g
+      density 1
+      a = rod white 6.51mm
+      b = rod red 6.52mm
+      c = row a, b
+      keep 27mm of c
+      """,
+    """
+      27 mm of c, 11.55 mm across
+
+      Clay, in units of 1 cubic mm (1,000 units are 1 ml)
+        Color  Start   Cane  Scrap  Leftovers  Of the slice  As a ball
+        white    900    900      0          0         49.9%    12.0 mm
+        red      902    902      0          0         50.1%    12.0 mm
+        Total  1,802  1,802      0          0
+
+      From the shelf, at 1.00 g per ml, weighed to 1.00 g
+        white: 1.00 g.
+        red: 1.00 g.
+
+      Steps
+         1. a = rod white 6.51mm
+            Roll 900 white (90% of 1.00 g) into a rod 6.51 mm across and 27 mm long.
+         2. b = rod red 6.52mm
+            Roll 902 red (1.00 g) into a rod 6.52 mm across and 27 mm long.
+         3. c = row a, b
+            Squeeze the pieces together until they're 11.55 mm across and 27 mm long.
+         4. keep 27mm of c
+            The finished cane is 11.55 mm across and 27 mm long.
 
       No detail gets thinner than 0.1 mm.
       """,

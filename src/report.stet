@@ -146,10 +146,15 @@ fn additions(plan: Plan, at: Size) -> Text {
   colors.map(color => amount(plan, color, plan.added[color][at])).join(" and ")
 }
 
+// A step that needs more of its rounded weight than this just gives the weight.
+const most_percent_shown = 90
+
 fn amount(plan: Plan, color: ColorId, units: Size) -> Text {
   counted = "{units.with_commas()} {plan.recipe.colors[color].name}"
   shelf = plan.recipe.shelf else return counted
-  "{counted} ({grams(shelf.weight_of(units))})"
+  (weight, share) = (grams(shelf.weight_of(units)), shelf.percent_needed(units))
+  if shelf.scale is none or share > most_percent_shown { return "{counted} ({weight})" }
+  "{counted} ({share}% of {weight})"
 }
 
 fn pieces(plan: Plan, at: Size) -> Text {

@@ -296,10 +296,14 @@ fn check_weights(steps: Str, pantry: Pantry, order: Int) {
   expect on_table == spare
 }
 
-test "a scale of 0.01 g changes only the shelf's heading" (pantry: Pantry, more: u16) {
+test "a scale of 0.01 g changes only the shelf's heading and the shares" (
+  pantry: Pantry,
+  more: u16,
+) {
   kept = "{Int(more) + 1}mm"
   plain = worksheet(plan.make(Pantry { ..pantry, scale: none }.recipe(samples.quick_steps, kept)))
-  fine = worksheet(plan.make(Pantry { ..pantry, scale: 1 }.recipe(samples.quick_steps, kept)))
+  var fine = worksheet(plan.make(Pantry { ..pantry, scale: 1 }.recipe(samples.quick_steps, kept)))
+  for share in 1..=90 { fine = fine.replace("({share}% of ", "(") }
   expect fine == plain.replace(" g per ml\n", " g per ml, weighed to 0.01 g\n")
 }
 

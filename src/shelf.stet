@@ -78,6 +78,17 @@ pub fn Shelf.weight_of(self, units: Size) -> Grams {
   Grams.units(hundredths.round_up(@notch()))
 }
 
+// Returns how much of their rounded weight these units really weigh, rounded up to a whole percent.
+pub fn Shelf.percent_needed(self, units: Size) -> Int {
+  require units > 0
+  claim 1 <= result <= 100
+  claim (result - 1) * rounded_weight(self, units) * 10
+    < units * @density.units
+    <= result * rounded_weight(self, units) * 10
+
+  units.mul_div(100 * @density.units, @weight_of(units).units * units_per_ml, :ceiling) else never
+}
+
 // `added` has, for each color, the units that each step adds.
 pub fn Shelf.weigh_out(self, added: [List<Size>]) -> Weighing {
   proved require are_in_order(@mixes)
