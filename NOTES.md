@@ -1,8 +1,7 @@
 # Notes
 
 ## Open questions about the spec
-- **Should a batch keep its exact proportions on a coarse scale?** Rounding up each ingredient by itself can change the color, against rule 8: with `scale 1g`, 9 g of `3 white, 1 red` would be 7 g + 3 g. Rule 8 is kept, so that batch is 9 g + 3 g. It can leave a lot to spare: the smallest batch of `100 white, 1 red` is then 101 g.
-- **Should a mixed color on the shelf be rounded down?** With `have 1.55g of pink` and `scale 0.1g`, rounding up would ask for 1.60 g, which isn't there. Pink would be short though it can be mixed, and `keep most` would stop early, against rule 9. So 1.50 g is taken, 0.05 g is left, and the rest is mixed.
+- **Should an old stage that I've edited be kept?** It's removed if it still begins with the program's mark, since the mark only says who drew it. A checksum in the mark would tell that it has changed.
 
 ## Rules that must always hold
 1. Pressing, stretching or squeezing a cane never changes a color's share of its cross section.
@@ -15,14 +14,14 @@
 8. Unless I'm warned, I can weigh out every mix and step as printed without running out, and every batch has exactly its proportions.
 9. `keep most` never needs more than I have, and no longer cane is possible.
 10. Every weight that I'm told to weigh out is one that my scale can show.
-11. A recipe with no `scale` line gives just what it did before `scale` was added to the language.
+11. A recipe with no `scale` line gives just what it did before `scale` was added to the language, except where rules 12 to 14 call for something else.
 12. Clearing away old stages never removes a file that the program didn't draw.
 13. Turning a piece and pressing it round gives the same pattern in either order, within a degree.
 14. I'm asked for the same clay whichever piece of a cut I use first, and whatever numbers I write a mix's proportions in.
 
 ## Other rules
 - A unit of clay is one cubic millimeter, so that rounding to whole units never shows in a pattern.
-- Only stretching ruins the ends. Pressing keeps a cane's area, and so its length.
+- Only stretching ruins the ends, and by the same length however wide the cane is, so a stretch can start from a disc. Pressing keeps a cane's area, and so its length. It can put kinks in straight stripes.
 - If a piece, once turned, and the shape that it's pressed or squeezed into are symmetric about the same line, clay on that line stays on it.
 - A rod or a wrap is a detail, and it's too thin when its thinnest copy is thinner than the recipe's `finest`. A wrap is judged at its thinnest spot, however short that is. A rod is judged as a whole, and its tips count against it.
 - A wrap's thickness is the least distance between its inner and outer edges. A rod's or a blend's is the short side of a rectangle with its area and perimeter, or its diameter if it's more compact than that, but never more than the largest circle that's found to fit inside it. Both are rounded to 0.001 mm, with halves going down, and a detail of exactly `finest` survives.
@@ -37,7 +36,7 @@
 - A `scale` is from 0.01 g to 10 g, and the shelf's heading names it. Weights keep two decimals. What I have isn't rounded, so what's left or short needn't be a multiple.
 - With a `scale` line, an amount in a step also gives its unrounded weight as a percentage of the printed one, rounded up to a whole number, if that's 90 or less. The whole printed weight still comes from the shelf.
 - An unmixed color's whole need is taken from the shelf, and is short if it's more than I have. That's only a warning. Without a `have` line, an unmixed color is unlimited, and there's none of a mixed one.
-- A mixed color comes from the shelf as far as that goes in multiples of the `scale`, and the rest is mixed in one batch. That's the smallest that's enough, has exactly its proportions, and has every ingredient a multiple of the `scale`, or of 0.01 g without one. What's over is spare, and isn't in the table of units, which counts the clay that goes into steps.
+- A mixed color comes from the shelf as far as that goes in multiples of the `scale`, and any odd bit stays there. The rest is mixed in one batch. That's the smallest that's enough, has exactly its proportions, and has every ingredient a multiple of the `scale`, or of 0.01 g without one. What's over is spare, and isn't in the table of units, which counts the clay that goes into steps.
 - A recipe has at most one `density` and one `scale`, and one `have` and one `mix` for each color. A color can't be mixed from itself, or after it has been an ingredient.
 - `keep most` keeps the greatest whole length at which no color is short and no limit is passed. The worksheet names the colors that a millimeter more would run short of, unless that millimeter would pass a limit. The pictures are as if I had written the number, even in the last step's caption.
 - `keep most` is refused if none of the unmixed colors in the cane, directly or through mixes, has a `have` line, or if even 1 mm is short. If 1 mm passes a limit, it's refused as `keep 1mm` would be.

@@ -54,3 +54,6 @@ These follow README.md or NOTES.md, but could hurt a maker.
 3. **Stripes get kinks when they're pressed round.** `row r, w 4 times`, pressed into `round`, is drawn with rings around its middle and sharp corners in the stripes, where a maker would expect gentle curves. Is that close enough to real clay?
 4. **A blend's colors can vanish with no warning.** A white to red blend stretched to 0.1 mm gives "No detail gets thinner than 0.1 mm", though its redder half is a rim 0.015 mm thick. A red wrap like that is reported. Should each half be a detail?
 5. **Ordinary Hindi and Thai words can't be names.** `लाल` and `สีแดง`, which both mean red, have combining marks, as does `rosé` when its accent is a separate character. The message says only that it expected a name. Should marks be allowed after the first letter?
+
+## Since those reviews
+The bug is fixed, and the owner has decided all ten questions. NOTES.md and README.md have the rules.
