@@ -52,14 +52,7 @@ pub fn Mix.new(color: ColorId, written: [Ingredient]) -> Mix {
   }
 
   var factor = written[0].parts
-  for at, ingredient in written {
-    invariant divides_all(factor, written[..at])
-    invariant every divisor: Int {
-      if divides_all(divisor, written) { factor % divisor == 0 }
-    }
-
-    factor = factor.gcd(ingredient.parts)
-  }
+  for ingredient in written { factor = factor.gcd(ingredient.parts) }
 
   ingredients = written.map(given => Ingredient { ..given, parts: given.parts / factor })
   proof dividing_leaves_lowest_terms(written, factor, Mix { color, ingredients })

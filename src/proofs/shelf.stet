@@ -15,13 +15,7 @@ proof fn dividing_leaves_lowest_terms(written: [Ingredient], factor: Int, mix: M
   prove every divisor: Int {
     if divides_all(divisor, mix.ingredients) { divisor == 1 }
   } by {
-    prove every at, given in written { given.parts % (factor * divisor) == 0 } by {
-      division_is_unique(given.parts, factor * divisor, mix.ingredients[at].parts / divisor, 0)
-    }
-
     prove divides_all(factor * divisor, written)
-    prove factor * divisor <= written[0].parts
-    prove factor % (factor * divisor) == 0
   }
 }
 
@@ -93,9 +87,7 @@ proof fn lasts_until_batch(
     if own < at {
       prove made_by(batches[own], color) <= batches[..at].sum(batch => made_by(batch, color))
     } else {
-      prove every earlier in 0..=at { used_by(batches[earlier], color) == 0 } by {
-        is_not_in_earlier_mix(shelf.mixes, earlier, own)
-      }
+      prove every earlier in 0..=at { used_by(batches[earlier], color) == 0 }
     }
   }
 }
@@ -103,11 +95,6 @@ proof fn lasts_until_batch(
 proof fn lasts_through_steps(shelf: Shelf, batches: [Batch], color: Int, need: Int, taken: Grams) {
   require meets_need(shelf, batches, color, need, taken)
   claim need <= taken.units + batches.sum(batch => made_by(batch, color))
-}
-
-proof fn is_not_in_earlier_mix(mixes: [Mix], earlier: Int, own: Int) {
-  require are_in_order(mixes), 0 <= earlier <= own < mixes.size
-  claim parts_of(mixes[earlier], mixes[own].color) == 0
 }
 
 // This goes backward through the mixes, since a color's need only depends on later ones.
@@ -185,19 +172,7 @@ proof fn meeting_needs_can_be_shown(shelf: Shelf, added: [List<Size>], weighing:
     step_can_be_shown(shelf, added[color][at])
   }
 
-  prove every at in 0..batches.size { can_show(shelf, batches[at].part.units) } by {
-    color = batches[at].mix.color
-    part_can_be_shown(
-      shelf,
-      batches[at],
-      need_of(shelf, added[color], batches, color),
-      weighing.taken[color],
-    )
-  }
-
-  prove every at in 0..batches.size, index in 0..batches[at].mix.ingredients.size {
-    can_show(shelf, batches[at].part.units * batches[at].mix.ingredients[index].parts)
-  }
+  prove every at in 0..batches.size { can_show(shelf, batches[at].part.units) }
 
   prove every color, taken in weighing.taken { can_show(shelf, taken.units) } by {
     steps_can_be_shown(shelf, added[color])
@@ -217,11 +192,6 @@ proof fn step_can_be_shown(shelf: Shelf, units: Size) {
 
 proof fn stock_can_be_shown(shelf: Shelf, color: ColorId) {
   claim can_show(shelf, weighable_stock(shelf, color))
-}
-
-proof fn part_can_be_shown(shelf: Shelf, batch: Batch, need: Int, taken: Grams) {
-  require just_makes_up(shelf, batch, need, taken)
-  claim can_show(shelf, batch.part.units)
 }
 
 proof fn sum_can_be_shown(shelf: Shelf, first: Int, second: Int) {
