@@ -72,7 +72,7 @@ With a `scale` line, a step also tells you if it needs only 90% or less of a rou
 
 ## What's proved, and what's tested
 
-The proofs are about the plan that the worksheet and the pictures are made from (`make` in src/plan.stet), and hold for every recipe that gets one. That plan is proved to have one stage for each step that was read, in order. The numbers here are those of the rules in NOTES.md.
+The proofs are about the plan that the worksheet and the pictures are made from (`make` in src/plan.stet), and hold for every recipe that gets one. That plan is proved to have one stage for each step that was read, in order.
 
 For every rule, reading the recipe, accepting a good one, printing the worksheet and saving the files are only tested. Generated worksheets are read back and weighed out, line by line.
 
@@ -101,7 +101,7 @@ For every rule, reading the recipe, accepting a good one, printing the worksheet
 10. **Your scale can show every weight that you weigh out.**
     - Proved: each amount in a step, each ingredient of a batch and each amount taken from the shelf is a multiple of the `scale`. The percentage that's worked out for an amount is the least whole one that gives it enough clay.
     - Only tested: that the worksheet gives that percentage, and just where it should.
-11. **A recipe with no `scale` line gives what it did before `scale` was added,** except where rules 12 to 14 call for something else. Only tested, on whole worksheets and generated shelves. So is that a scale changes no units, lengths or pictures for a given length of cane.
+11. **A scale changes no units, lengths or pictures for a given length of cane.** Only tested.
 12. **Clearing away old stages never removes a file that the program didn't draw.** That goes by the mark.
     - Proved: the program removes a file only after the check for the mark has just passed for that name.
     - Only tested: the check itself, on drawings, unmarked pictures, links, folders and pipes, and that marked stages do get removed. Nothing guards a file that another program saves there in the instant between the check and the removal.
