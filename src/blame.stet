@@ -1,4 +1,8 @@
 // Finds the step that's to blame for each detail that vanishes.
+import ./section { Section }
+import ./words { Width }
+
+const microns_per_hundredth = 10
 
 // The thickness of a detail's thinnest copy. A detail is named by the step that made it.
 pub data Reading { detail: Size, microns: Size }
@@ -65,3 +69,16 @@ pub fn vanishing(readings: [List<Reading>], finest: Size) -> List<Warning> {
 
   warnings
 }
+
+pub fn readings_of(cane: Section) -> List<Reading> {
+  cane.thinnest_details()
+    .map((detail, thickness) => Reading { detail, microns: nearest_micron(thickness) })
+}
+
+// Half a micron rounds down. Left to the rounding of floats, it could go up at the step that thins
+// a detail, and down at a later one that only turns it.
+fn nearest_micron(millimeters: F64) -> Size {
+  (millimeters * 1000.0 - 1e-6).round().to_int() else panic("widths are limited")
+}
+
+pub fn in_microns(width: Width) -> Size { width.units * microns_per_hundredth }

@@ -2,7 +2,7 @@
 part proofs/plan
 
 import ./bench { Stage }
-import ./blame { Reading, Warning, blames_the_first_step }
+import ./blame { Warning, blames_the_first_step, readings_of }
 import ./ledger { Account, most_units }
 import ./lengths {
   Gain, Length, Link, in_picometers, is_rounded_down, just_covers, length_at, no_gain,
@@ -17,8 +17,6 @@ import ./weights {
   never_runs_out,
 }
 import ./words { Mistake, longest }
-
-const microns_per_hundredth = 10
 
 pub data Plan {
   recipe: Recipe,
@@ -154,7 +152,7 @@ pub fn make(text: Str) -> Plan {
 
   accounts = added.map(by_step => ledger.account_for(links, needed, by_step))
   readings = stages.map(stage => readings_of(stage.section))
-  warnings = blame.vanishing(readings, parsed.finest.units * microns_per_hundredth)
+  warnings = blame.vanishing(readings, blame.in_microns(parsed.finest))
   weighing = parsed.shelf.map(shelf => shelf.weigh_out(added))
   prove if written is none { pattern.can_keep(order) }
   prove if written is none { pattern.short_at(order).is_empty() }
@@ -278,15 +276,4 @@ fn area_added(stage: Stage, color: ColorId) -> F64 {
   }
 
   area
-}
-
-fn readings_of(cane: Section) -> List<Reading> {
-  cane.thinnest_details()
-    .map((detail, thickness) => Reading { detail, microns: microns(thickness) })
-}
-
-// Half a micron rounds down. Left to the rounding of floats, it could go up at the step that thins
-// a detail, and down at a later one that only turns it.
-fn microns(millimeters: F64) -> Size {
-  (millimeters * 1000.0 - 1e-6).round().to_int() else panic("widths are limited")
 }
