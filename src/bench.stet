@@ -49,7 +49,7 @@ pub fn follow(recipe: Recipe, corner_limit: Int = most_corners) -> List<Stage> {
     bench.perform(step)
   }
 
-  for stage in bench.stages[..bench.stages.size - 1] {
+  for stage in working_stages(bench.stages) {
     if stage.takers.is_empty() {
       fail mistake(stage.step, "{stage.step.name} never goes into the cane that's kept")
     }
@@ -57,6 +57,12 @@ pub fn follow(recipe: Recipe, corner_limit: Int = most_corners) -> List<Stage> {
 
   bench.stages
 }
+
+// The last stage is the one that keeps the finished cane.
+pub fn last_stage(stages: [Stage]) -> read Stage { stages[stages.size - 1] }
+
+// Returns the stages that work the clay, which are all but the last.
+pub fn working_stages(stages: [Stage]) -> [Stage] { stages[..stages.size - 1] }
 
 fn mistake(step: Step, message: Str) -> Mistake { Mistake { line: step.line, message } }
 

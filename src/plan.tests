@@ -1,6 +1,6 @@
 import ./gauge
 import ./samples { Pantry, Sample, palette }
-import ./words { Width }
+import ./words { Mistake, Width }
 
 test "the amounts for a bullseye, as worked by hand" {
   plan = make(
@@ -65,9 +65,9 @@ test "the slightest and the greatest stretch" {
   expect first_length("{widest}\n{to_a_thread}\nkeep 1000000mm of a") == 11
 }
 
-type Order = Int where 1 <= it <= 999_990
+type LongOrder = Int where 1 <= it <= 999_990
 
-test "a rod's length is the least that has the volume" (a: Width, b: Width, order: Order) {
+test "a rod's length is the least that has the volume" (a: Width, b: Width, order: LongOrder) {
   if a == b { return }
   (wide, narrow) = (max(a, b), min(a, b))
   steps = "a = rod red {wide}mm\nstretch a to {narrow}mm\nkeep {order}mm of a"
@@ -330,7 +330,7 @@ test "the warnings are what a look at every copy of every detail finds" (sample:
 // Returns the length that `keep most` keeps, and what a millimeter more would run short of.
 fn most_of(lines: Str) -> (Length, Text) {
   plan = make("{palette}{lines}\nkeep most of a")
-  (plan.lengths[plan.lengths.size - 1], plan.recipe.color_names(plan.limiting))
+  (plan.kept_length(), plan.recipe.color_names(plan.limiting))
 }
 
 fn refusal(lines: Str) -> Text {
@@ -388,16 +388,19 @@ fn short_when_written(steps: Str, pantry: Pantry, order: Int) -> Text? {
 test "`keep most` is the longest cane that could be written out" (
   sample: Sample,
   pantry: Pantry,
-  extra: Order,
+  extra: LongOrder,
 ) {
   check_most(sample.steps(), pantry, extra)
 }
 
-test "`keep most` of a simple cane is the longest from any shelf" (pantry: Pantry, extra: Order) {
+test "`keep most` of a simple cane is the longest from any shelf" (
+  pantry: Pantry,
+  extra: LongOrder,
+) {
   check_most(samples.quick_steps, pantry, extra)
 }
 
-fn check_most(steps: Str, pantry: Pantry, extra: Order) {
+fn check_most(steps: Str, pantry: Pantry, extra: LongOrder) {
   most = make(pantry.recipe(steps, "most")) catch e {
     // Each of these canes has white, which is never mixed.
     if e.message.contains("needs a `have` line") {
@@ -411,7 +414,7 @@ fn check_most(steps: Str, pantry: Pantry, extra: Order) {
     return
   }
 
-  order = most.lengths[most.lengths.size - 1]
+  order = most.kept_length()
   written = make(pantry.recipe(steps, "{order}mm"))
   expect most.lengths == written.lengths and most.accounts == written.accounts
   expect most.weighing == written.weighing and written.limiting == []

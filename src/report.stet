@@ -1,6 +1,7 @@
 // Writes a plan as a worksheet for the maker.
 import math { pi }
 import unicode
+import ./bench { last_stage }
 import ./blame { Warning }
 import ./ledger { Account }
 import ./plan { Plan }
@@ -41,9 +42,8 @@ pub fn worksheet(plan: Plan) -> Text {
 pub fn millimeters(size: F64) -> Text { "{size.round_to(2)} mm" }
 
 pub fn summary(plan: Plan) -> Text {
-  last = plan.stages.size - 1
   across = millimeters(plan.slice().width())
-  "{plan.lengths[last]} mm of {plan.stages[last].step.name}, {across} across"
+  "{plan.kept_length()} mm of {last_stage(plan.stages).step.name}, {across} across"
 }
 
 fn amounts(plan: Plan) -> Text {

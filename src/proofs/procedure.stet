@@ -1,6 +1,6 @@
-// Why lengths that cover the links are enough for the recipe, and why a shorter cane is always
-// possible.
-part of plan
+// Why lengths that cover the links are enough for the recipe, and why a shorter cane never
+// needs more.
+part of procedure
 
 spec fn describes(link: Link, stage: Stage, ends: Int) -> Bool {
   if link.takers != stage.takers or link.spare != stage.spare { return false }
@@ -25,36 +25,22 @@ proof fn volume_is_tight(gain: Gain, old_area: Int, new_area: Int, middle: Int, 
   claim middle * old_area * 1_000_000 < wanted * new_area * 1_000_001
 }
 
-proof fn can_keep_less(pattern: Pattern, shorter: Length, longer: Length) {
-  require shorter <= longer
-  require pattern.can_keep(shorter) returns _
-  claim if pattern.can_keep(longer) returns true { pattern.can_keep(shorter) }
+pub proof fn measures_less(procedure: Procedure, shorter: Length, longer: Length) {
+  require shorter <= longer, procedure.measure(longer) succeeds
+  require procedure.measure(shorter) succeeds or procedure.measure(shorter) fails _
+  claim procedure.measure(shorter) succeeds
+    and adds_no_more(procedure.measure(shorter).added, procedure.measure(longer).added)
 
-  if pattern.can_keep(longer) returns true {
-    measures_less(pattern, shorter, longer)
-    if pattern.recipe.shelf is some(shelf) {
-      (less, more) = (pattern.measure(shorter).1, pattern.measure(longer).1)
-      less_is_never_short(shelf, less, shelf.weigh_out(less), more, shelf.weigh_out(more))
-    }
-  }
-}
-
-proof fn measures_less(pattern: Pattern, shorter: Length, longer: Length) {
-  require shorter <= longer, pattern.measure(longer) succeeds
-  require pattern.measure(shorter) succeeds or pattern.measure(shorter) fails _
-  claim pattern.measure(shorter) succeeds
-    and adds_no_more(pattern.measure(shorter).1, pattern.measure(longer).1)
-
-  (long, more) = pattern.measure(longer)
-  prove would_make(pattern.links, long, shorter)
-  prove lengths.work_backward(pattern.links, shorter) succeeds
-  short = lengths.work_backward(pattern.links, shorter)
-  making = pattern.stages[..pattern.stages.size - 1]
-  less = List.filled_by(pattern.recipe.colors.size, color => units_by_step(making, color, short))
-  prove every color in 0..less.size, at in 0..making.size {
+  (long, more) = (procedure.measure(longer).lengths, procedure.measure(longer).added)
+  prove would_make(procedure.links, long, shorter)
+  prove lengths.work_backward(procedure.links, shorter) succeeds
+  short = lengths.work_backward(procedure.links, shorter)
+  working = working_stages(procedure.stages)
+  less = List.filled_by(procedure.recipe.colors.size, color => units_by_step(working, color, short))
+  prove every color in 0..less.size, at in 0..working.size {
     less[color][at] <= more[color][at]
   } by {
-    units_grow(making[at], color, short[at], long[at])
+    units_grow(working[at], color, short[at], long[at])
   }
 
   prove adds_no_more(less, more)
