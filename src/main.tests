@@ -3,15 +3,9 @@ import file_details
 import server/scenarios {
   CommandResult, main_host, read_file, run_command, set_disk_fault, write_file,
 }
+import ./samples { bullseye }
 
-const bullseye = """
-  color red #ff0000
-  color white #ffffff
-  a = rod red 16mm
-  wrap a in white 2mm
-  stretch a to 10mm
-  keep 100mm of a
-  """
+const two_steps = "color red #ff0000\na = rod red 9mm\nkeep 1mm of a"
 
 fn with_tool(scene: fn()) {
   scenarios.run(main, autostart: false, files: [("in", bullseye)], scene)
@@ -54,32 +48,17 @@ test "a bad recipe exits with 1, and one that can't be read with 2" with scenari
 
 test "a shorter recipe's run removes the extra stages, and nothing else" with scenarios {
   with_tool(() => {
+    mine = ["out/mine.svg", "out/stage-07-mine.svg", "out/stage-12.svg"]
+    for path in mine { write_file(path, "<svg>mine</svg>") }
     expect run_command("in out").exit_code == 0
-    write_file("out/mine.svg", "mine")
-    write_file("in", "color red #ff0000\na = rod red 9mm\nkeep 1mm of a")
-    expect run_command("in out").exit_code == 0
-    expect read_file("out/stage-02.svg") is not none
-    expect read_file("out/stage-03.svg") is none and read_file("out/stage-04.svg") is none
-    expect read_file("out/mine.svg") == "mine"
-  })
-}
 
-test "an old stage is removed even if the one before it is missing" with scenarios {
-  with_tool(() => {
-    expect run_command("in out").exit_code == 0
+    // This one has to go too, though the stages before it are missing.
     io.copy_file("out/stage-01.svg", "out/stage-07.svg")
-    write_file("out/stage-07-mine.svg", "mine")
+    write_file("in", two_steps)
     expect run_command("in out").exit_code == 0
-    expect read_file("out/stage-07.svg") is none
-    expect read_file("out/stage-07-mine.svg") == "mine"
-  })
-}
-
-test "my own drawing stays, even if it's named like a later stage" with scenarios {
-  with_tool(() => {
-    write_file("out/stage-12.svg", "<svg>mine</svg>")
-    expect run_command("in out").exit_code == 0
-    expect read_file("out/stage-12.svg") == "<svg>mine</svg>"
+    expect io.list_names("out").filter(name => not mine.has("out/{name}"))
+      == ["overview.svg", "slice.svg", "stage-01.svg", "stage-02.svg"]
+    for path in mine { expect read_file(path) == "<svg>mine</svg>" }
   })
 }
 
@@ -182,7 +161,7 @@ test "two runs can clear away the same old stages at once" with scenarios {
   with_tool(() => {
     expect run_command("in out").exit_code == 0
     write_file("out/stage-12.svg", "mine")
-    write_file("in", "color red #ff0000\na = rod red 9mm\nkeep 1mm of a")
+    write_file("in", two_steps)
     scenarios.check_concurrent("in out", "in out")
   })
 }
@@ -193,15 +172,6 @@ test "pictures that can't be saved exit with 3" with scenarios {
     run = run_command("in out")
     expect run.exit_code == 3 and run.stdout == ""
   })
-}
-
-test "a damaged recipe is either planned or refused" (position: u16, new_byte: u8?) {
-  var input = copy bullseye.bytes
-  index = Int(position) % input.size
-  if new_byte is some(byte) { input[index] = byte } else { input.truncate(index) }
-  planned = plan.make(input.utf8_lossy()) catch Mistake { .. } { return }
-  expect report.worksheet(planned).contains("Total")
-  expect pictures.overview(planned).ends_with("</svg>\n")
 }
 
 fn check_refusal(recipe: Str, complaint: Str) {
@@ -728,17 +698,6 @@ test "a `scale` can come last, and rounds a blend, a wrap, packing and a mix" wi
       No detail gets thinner than 0.1 mm.
       """,
   )
-}
-
-test "a scale changes no units, lengths or pictures" {
-  plain = plan.make(bullseye)
-  weighed = plan.make("scale {each("0.1g", "10g")}\n{bullseye}")
-  expect weighed.accounts == plain.accounts and weighed.lengths == plain.lengths
-  expect pictures.slice(weighed) == pictures.slice(plain)
-  expect pictures.overview(weighed) == pictures.overview(plain)
-  for at in 0..4 {
-    expect pictures.stage(weighed, at) == pictures.stage(plain, at)
-  }
 }
 
 test "turning a piece before it's pressed changes no amounts" with scenarios {

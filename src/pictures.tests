@@ -1,7 +1,7 @@
 import codec
 import ./gauge
 import ./geometry { Polygon, area, perimeter, point }
-import ./samples { Hue, Layout, Sample, covers }
+import ./samples { Hue, Layout, Sample, bullseye, covers }
 
 const flag = """
   color red #ff0000
@@ -338,4 +338,13 @@ test "the pictures for `keep most` are those for the length that it keeps" {
   written = plan.make("{start}keep 100mm of most flipped")
   expect stage(most, 1) == stage(written, 1)
   expect slice(most) == slice(written) and overview(most) == overview(written)
+}
+
+test "a scale changes no units, lengths or pictures" {
+  plain = plan.make(bullseye)
+  weighed = plan.make("scale {each("0.1g", "10g")}\n{bullseye}")
+  expect weighed.accounts == plain.accounts and weighed.lengths == plain.lengths
+  expect slice(weighed) == slice(plain)
+  expect overview(weighed) == overview(plain)
+  for at in 0..4 { expect stage(weighed, at) == stage(plain, at) }
 }

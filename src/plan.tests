@@ -1,5 +1,7 @@
 import ./gauge
-import ./samples { Pantry, Sample, palette }
+import ./pictures
+import ./report
+import ./samples { Pantry, Sample, bullseye, palette }
 import ./words { Mistake, Width }
 
 test "the amounts for a bullseye, as worked by hand" {
@@ -423,4 +425,13 @@ fn check_most(steps: Str, pantry: Pantry, extra: LongOrder) {
   next = short_when_written(steps, pantry, order + 1)
   expect next != "" and (next else "") == most.recipe.color_names(most.limiting)
   expect short_when_written(steps, pantry, order + extra) != ""
+}
+
+test "a damaged recipe is either planned or refused" (position: u16, new_byte: u8?) {
+  var input = copy bullseye.bytes
+  index = Int(position) % input.size
+  if new_byte is some(byte) { input[index] = byte } else { input.truncate(index) }
+  planned = make(input.utf8_lossy()) catch Mistake { .. } { return }
+  expect report.worksheet(planned).contains("Total")
+  expect pictures.overview(planned).ends_with("</svg>\n")
 }

@@ -4,6 +4,15 @@ import ./section { Allowance }
 
 pub const palette = "color red #ff0000\ncolor white #ffffff\ncolor blue #0000ff\n"
 
+pub const bullseye = """
+  color red #ff0000
+  color white #ffffff
+  a = rod red 16mm
+  wrap a in white 2mm
+  stretch a to 10mm
+  keep 100mm of a
+  """
+
 pub const plenty = Allowance { corners: 20_000_000 }
 
 pub fn covers(outline: [Point], p: Point) -> Bool {
