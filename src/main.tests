@@ -174,27 +174,37 @@ test "pictures that can't be saved exit with 3" with scenarios {
   })
 }
 
-fn check_refusal(recipe: Str, complaint: Str) {
+table Clay | hex: Str {
+  white    | "#ffffff"
+  red      | "#cc2233"
+  pink     | "#ec6f9a"
+  gold     | "#f6bd3c"
+  peach    | "#f4a07a"
+  ochre    | "#cc7722"
+}
+
+// The recipe begins with a line for each of the colors, and a message counts those lines too.
+fn run_recipe(colors: [Clay], lines: Str) -> CommandResult {
+  color_lines = colors.map(color => "color {color.name} {color.hex}\n").join("")
+  write_file("r.cane", color_lines + lines)
+  run_command("r.cane out")
+}
+
+fn check_worksheet(colors: [Clay], lines: Str, sheet: Str) {
   with_tool(() => {
-    write_file("r.cane", recipe)
-    expect run_command("r.cane out")
-      == CommandResult { exit_code: 1, stderr: "cane: r.cane:{complaint}\n" }
+    expect run_recipe(colors, lines) == CommandResult { stdout: "{sheet}\n" }
   })
 }
 
-fn check_worksheet(recipe: Str, sheet: Str) {
-  with_tool(() => {
-    write_file("r.cane", recipe)
-    expect run_command("r.cane out") == CommandResult { stdout: "{sheet}\n" }
-  })
+fn check_refusal(colors: [Clay], lines: Str, complaint: Str) {
+  refused = CommandResult { exit_code: 1, stderr: "cane: r.cane:{complaint}\n" }
+  with_tool(() => { expect run_recipe(colors, lines) == refused })
 }
 
 test "a mix that's short of an ingredient is only a warning" with scenarios {
   check_worksheet(
+    [:white, :red, :pink],
     """
-      color white #ffffff
-      color red #cc2233
-      color pink #ec6f9a
       mix pink from 3 white, 1 red
       have 57g of white
       have 2g of red
@@ -231,12 +241,8 @@ test "a mix that's short of an ingredient is only a warning" with scenarios {
 
 test "a mix can go into another, and be partly on the shelf" with scenarios {
   check_worksheet(
+    [:white, :red, :pink, :gold, :peach],
     """
-      color white #ffffff
-      color red #cc2233
-      color pink #ec6f9a
-      color gold #f6bd3c
-      color peach #f4a07a
       density 1.25
       mix pink from 3 white, 1 red
       mix peach from 2 gold, 5 pink
@@ -293,10 +299,8 @@ test "a mix can go into another, and be partly on the shelf" with scenarios {
 
 test "`keep most` keeps what the shelf will make" with scenarios {
   check_worksheet(
+    [:white, :red, :pink],
     """
-      color white #ffffff
-      color red #cc2233
-      color pink #ec6f9a
       mix pink from 3 white, 1 red
       have 57g of white
       have 5g of red
@@ -351,10 +355,8 @@ test "`keep most` keeps what the shelf will make" with scenarios {
 
 test "`keep most` can use just the mixed clay that's on the shelf" with scenarios {
   check_worksheet(
+    [:white, :red, :pink],
     """
-      color white #ffffff
-      color red #cc2233
-      color pink #ec6f9a
       mix pink from 3 white, 1 red
       have 10.22g of pink
       have 0g of red
@@ -388,8 +390,8 @@ test "`keep most` can use just the mixed clay that's on the shelf" with scenario
 
 test "`keep most` stops at a limit, and then names no color" with scenarios {
   check_worksheet(
+    [:white],
     """
-      color white #ffffff
       have 2000g of white
       a = rod white 1mm
       cut a into 3
@@ -422,36 +424,35 @@ test "`keep most` stops at a limit, and then names no color" with scenarios {
   )
 }
 
-test "a mistake in mixing or in keeping the most exits with 1" with scenarios {
-  colors = "color white #ffffff\ncolor red #cc2233\ncolor pink #ec6f9a\n"
-  pink = "{colors}mix pink from 3 white, 1 red\n"
-  ochre = "color ochre #cc7722\nhave 4g of ochre\n"
-  with_tool(() => {
-    for (recipe, complaint) in [
-      (
-        "{pink}mix red from 1 pink, 1 white\na = rod pink 10mm\nkeep 100mm of a\n",
-        "5: red is already an ingredient of pink, so mix it before that",
-      ),
-      (
-        "{pink}have 20g of pink\na = rod pink 10mm\nkeep most of a\n",
-        "7: `keep most` needs a `have` line for an unmixed color that's in the cane",
-      ),
-      (
-        "{ochre}a = rod ochre 20mm\nstretch a to 10mm\nkeep most of a\n",
-        "5: even 1 mm would run short of ochre",
-      ),
-    ] {
-      write_file("r.cane", recipe)
-      expect run_command("r.cane out")
-        == CommandResult { exit_code: 1, stderr: "cane: r.cane:{complaint}\n" }
-    }
-  })
+test "a color that's mixed after it's an ingredient exits with 1" with scenarios {
+  mixes = "mix pink from 3 white, 1 red\nmix red from 1 pink, 1 white\n"
+  check_refusal(
+    [:white, :red, :pink],
+    "{mixes}a = rod pink 10mm\nkeep 100mm of a\n",
+    "5: red is already an ingredient of pink, so mix it before that",
+  )
+}
+
+test "`keep most` exits with 1 if nothing can run out" with scenarios {
+  check_refusal(
+    [:white, :red, :pink],
+    "mix pink from 3 white, 1 red\nhave 20g of pink\na = rod pink 10mm\nkeep most of a\n",
+    "7: `keep most` needs a `have` line for an unmixed color that's in the cane",
+  )
+}
+
+test "`keep most` exits with 1 if even 1 mm is short" with scenarios {
+  check_refusal(
+    [:ochre],
+    "have 4g of ochre\na = rod ochre 20mm\nstretch a to 10mm\nkeep most of a\n",
+    "5: even 1 mm would run short of ochre",
+  )
 }
 
 test "a `scale` is enough to put weights on the worksheet, and rounds them up" with scenarios {
   check_worksheet(
+    [:pink],
     """
-      color pink #ec6f9a
       scale 0.1g
       a = rod pink 10mm
       keep 100mm of a
@@ -480,9 +481,8 @@ test "a `scale` is enough to put weights on the worksheet, and rounds them up" w
 
 test "`keep most` goes by the rounded weights" with scenarios {
   check_worksheet(
+    [:white, :red],
     """
-      color white #ffffff
-      color red #cc2233
       scale 1g
       have 57g of white
       have 20g of red
@@ -523,8 +523,8 @@ test "`keep most` goes by the rounded weights" with scenarios {
 
 test "the finest scale is named too, and a cane can be called scale" with scenarios {
   check_worksheet(
+    [:pink],
     """
-      color pink #ec6f9a
       scale 0.01g
       scale = rod pink 10mm
       keep 100mm of scale
@@ -553,8 +553,8 @@ test "the finest scale is named too, and a cane can be called scale" with scenar
 
 test "the coarsest scale can take all that there is" with scenarios {
   check_worksheet(
+    [:pink],
     """
-      color pink #ec6f9a
       scale 10g
       have 10g of pink
       a = rod pink 10mm
@@ -583,27 +583,21 @@ test "the coarsest scale can take all that there is" with scenarios {
 }
 
 test "a second `scale`, or one of nothing, exits with 1" with scenarios {
-  with_tool(() => {
-    for (lines, complaint) in [
-      ("scale 0.1g\na = rod pink 10mm\nscale 0.1g", "4: `scale` is already set"),
-      (
-        "scale 0g\na = rod pink 10mm",
-        "2: expected a weight from 0.01g to 10g, with up to two decimals, but found `0g`",
-      ),
-    ] {
-      write_file("r.cane", "color pink #ec6f9a\n{lines}\nkeep 100mm of a\n")
-      expect run_command("r.cane out")
-        == CommandResult { exit_code: 1, stderr: "cane: r.cane:{complaint}\n" }
-    }
-  })
+  (lines, complaint) = each(
+    ("scale 0.1g\na = rod pink 10mm\nscale 0.1g", "4: `scale` is already set"),
+    (
+      "scale 0g\na = rod pink 10mm",
+      "2: expected a weight from 0.01g to 10g, with up to two decimals, but found `0g`",
+    ),
+  )
+
+  check_refusal([:pink], "{lines}\nkeep 100mm of a\n", complaint)
 }
 
 test "a mix's ingredients, and what's short of them, go by the scale" with scenarios {
   check_worksheet(
+    [:white, :red, :pink],
     """
-      color white #ffffff
-      color red #cc2233
-      color pink #ec6f9a
       scale 0.1g
       mix pink from 3 white, 1 red
       have 57g of white
@@ -641,11 +635,8 @@ test "a mix's ingredients, and what's short of them, go by the scale" with scena
 
 test "a `scale` can come last, and rounds a blend, a wrap, packing and a mix" with scenarios {
   check_worksheet(
+    [:white, :red, :pink, :gold],
     """
-      color white #ffffff
-      color red #cc2233
-      color pink #ec6f9a
-      color gold #f6bd3c
       density 1.25
       have 57g of white
       have 1.5g of pink
@@ -702,10 +693,8 @@ test "a `scale` can come last, and rounds a blend, a wrap, packing and a mix" wi
 
 test "turning a piece before it's pressed changes no amounts" with scenarios {
   check_worksheet(
+    [:white, :red, :pink],
     """
-      color white #ffffff
-      color red #cc2233
-      color pink #ec6f9a
       r = rod red 10mm
       w = rod white 10mm
       cut r into 4
@@ -746,8 +735,8 @@ test "turning a piece before it's pressed changes no amounts" with scenarios {
 
 test "a spare piece is short even if a long one is used first" with scenarios {
   check_worksheet(
+    [:red],
     """
-      color red #cc2233
       a = rod red 10mm
       cut a into 3
       p = press a into square
@@ -784,10 +773,8 @@ test "a spare piece is short even if a long one is used first" with scenarios {
 
 test "`keep most` makes as much of a mix that's written in large numbers" with scenarios {
   check_worksheet(
+    [:white, :red, :pink],
     """
-      color white #ffffff
-      color red #cc2233
-      color pink #ec6f9a
       scale 0.1g
       have 2.6g of red
       mix pink from 75 white, 25 red
@@ -824,12 +811,8 @@ test "`keep most` makes as much of a mix that's written in large numbers" with s
 
 test "mixes in large numbers have the smallest batches with no scale" with scenarios {
   check_worksheet(
+    [:white, :red, :pink, :gold, :peach],
     """
-      color white #ffffff
-      color red #cc2233
-      color pink #ec6f9a
-      color gold #f6bd3c
-      color peach #f4a07a
       mix pink from 750 white, 250 red
       mix peach from 60 gold, 100 pink, 150 white
       a = rod peach 10mm
@@ -865,10 +848,8 @@ test "mixes in large numbers have the smallest batches with no scale" with scena
 
 test "a step says what share of a rounded weight to use" with scenarios {
   check_worksheet(
+    [:white, :red, :pink],
     """
-      color white #ffffff
-      color red #cc2233
-      color pink #ec6f9a
       scale 1g
       a = rod pink 5mm
       wrap a in red 0.5mm
@@ -902,10 +883,8 @@ test "a step says what share of a rounded weight to use" with scenarios {
 
 test "a blend and packing have their shares too, and a batch has none" with scenarios {
   check_worksheet(
+    [:white, :red, :pink],
     """
-      color white #ffffff
-      color red #cc2233
-      color pink #ec6f9a
       scale 1g
       mix pink from 670 white, 330 red
       a = blend white to pink 4mm
@@ -947,10 +926,8 @@ test "a blend and packing have their shares too, and a batch has none" with scen
 
 test "a share is given at 90%, but not at 91%" with scenarios {
   check_worksheet(
+    [:white, :red, :pink],
     """
-      color white #ffffff
-      color red #cc2233
-      color pink #ec6f9a
       scale 1g
       density 1
       a = rod white 6.51mm
@@ -988,9 +965,8 @@ test "a share is given at 90%, but not at 91%" with scenarios {
 
 test "a stack can repeat, and be pressed and stretched with no scrap" with scenarios {
   check_worksheet(
+    [:white, :red],
     """
-      color white #ffffff
-      color red #cc2233
       ends 0mm
       r = rod red 10mm
       w = rod white 10mm
@@ -1035,9 +1011,8 @@ test "a stack can repeat, and be pressed and stretched with no scrap" with scena
 
 test "each thin detail has its own step, and what's short comes after them" with scenarios {
   check_worksheet(
+    [:white, :red],
     """
-      color white #ffffff
-      color red #cc2233
       finest 0.5mm
       ends 8mm
       have 20g of red
@@ -1087,9 +1062,8 @@ test "each thin detail has its own step, and what's short comes after them" with
 
 test "a blend of one color can be made into a ring of wedges, and is weighed once" with scenarios {
   check_worksheet(
+    [:white, :red],
     """
-      color white #ffffff
-      color red #cc2233
       density 1
       a = blend red to red 10mm
       press a into wedge 4
@@ -1138,7 +1112,7 @@ test "too few pieces, a forgotten cane or too long a cane exits with 1" with sce
     ("cut a into 2\nkeep 500001mm of a", "4: this step would need more than a kilometer of cane"),
   )
 
-  check_refusal("color white #ffffff\ncolor red #cc2233\na = rod red 10mm\n{lines}\n", complaint)
+  check_refusal([:white, :red], "a = rod red 10mm\n{lines}\n", complaint)
 }
 
 const plain_rod = "color white #ffffff\ncolor red #cc2233\na = rod red 10mm\nkeep 100mm of a\n"
