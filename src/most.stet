@@ -12,16 +12,12 @@ pub type Outcome = enough | short_of(List<ColorId>) | past_limit(Mistake)
 // Returns what would come of keeping this length.
 pub fn trial(procedure: Procedure, kept: Length) -> Outcome {
   amounts = procedure.measure(kept) catch mistake { return :past_limit(mistake) }
-  shelf = procedure.recipe.shelf else return :enough
-  short = shelf.weigh_out(amounts.added).short
+  short = procedure.recipe.shelf.weigh_out(amounts.added).short
   if short.is_empty() { :enough } else { :short_of(short) }
 }
 
 pub fn greatest_length(procedure: Procedure) -> Length {
-  claim if succeeds {
-    procedure.recipe.shelf is not none and trial(procedure, result) is :enough
-  }
-
+  claim if succeeds { trial(procedure, result) is :enough }
   claim if succeeds {
     every longer in result + 1..=longest {
       if trial(procedure, longer) returns outcome { outcome is not :enough }
@@ -60,7 +56,7 @@ pub fn greatest_length(procedure: Procedure) -> Length {
 
 fn check_can_run_out(procedure: Procedure) {
   colors = procedure.stages.flat_map(stage => stage.additions.map(addition => addition.color))
-  if not (procedure.recipe.shelf is some(shelf) and shelf.can_run_out(colors)) {
+  if not procedure.recipe.shelf.can_run_out(colors) {
     message = "`keep most` needs a `have` line for an unmixed color that's in the cane"
     fail procedure.mistake_in_keep(message)
   }

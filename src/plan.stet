@@ -20,7 +20,7 @@ pub data Plan {
   added: List<List<Size>>,  // For each color, the units that each step but the last adds.
   accounts: List<Account>,  // One for each color.
   warnings: List<Warning>,
-  weighing: Weighing?,      // There is one if the recipe has a shelf.
+  weighing: Weighing,
   limiting: List<ColorId>,  // After `keep most`, what a millimeter more would run short of.
 }
 
@@ -89,18 +89,17 @@ pub fn make(text: Str) -> Plan {
   }
 
   // What's taken from the recipe's shelf is for the units that the steps add.
-  claim if succeeds and result.recipe.shelf is some(shelf) {
-    result.weighing is some(weighing)
-      and meets_each_need(shelf, result.added, weighing)
-      and is_balanced(shelf, result.added, weighing)
-      and never_runs_out(shelf, result.added, weighing)
-      and can_show_all(shelf, result.added, weighing)
-      and no_mix_is_short(shelf, weighing)
+  claim if succeeds {
+    meets_each_need(result.recipe.shelf, result.added, result.weighing)
+      and is_balanced(result.recipe.shelf, result.added, result.weighing)
+      and never_runs_out(result.recipe.shelf, result.added, result.weighing)
+      and can_show_all(result.recipe.shelf, result.added, result.weighing)
+      and no_mix_is_short(result.recipe.shelf, result.weighing)
   }
 
   // After `keep most`, nothing is short, and any longer cane would be short or past a limit.
   claim if succeeds and result.recipe.steps.last()?.action is some(:keep(none)) {
-    result.weighing is some(weighing) and weighing.short.is_empty()
+    result.weighing.short.is_empty()
   }
 
   claim if succeeds and result.recipe.steps.last()?.action is some(:keep(none)) {
@@ -120,7 +119,7 @@ pub fn make(text: Str) -> Plan {
   prove accounts.sum(account => account.start) == added.sum(by_step => by_step.sum())
   readings = stages.map(stage => readings_of(stage.section))
   warnings = blame.vanishing(readings, blame.in_microns(parsed.finest))
-  weighing = parsed.shelf.map(shelf => shelf.weigh_out(added))
+  weighing = parsed.shelf.weigh_out(added)
   Plan {
     recipe: parsed,
     stages,

@@ -383,8 +383,7 @@ test "`keep most` is the same for a mix in larger numbers" {
 // Returns the colors that are short when a length is written out, or none if that's refused.
 fn short_when_written(steps: Str, pantry: Pantry, order: Int) -> Text? {
   plan = make(pantry.recipe(steps, "{order}mm")) catch Mistake(_) { return none }
-  weighing = plan.weighing else panic("the recipe has a density")
-  plan.recipe.color_names(weighing.short)
+  plan.recipe.color_names(plan.weighing.short)
 }
 
 test "`keep most` is the longest cane that could be written out" (
@@ -420,7 +419,7 @@ fn check_most(steps: Str, pantry: Pantry, extra: LongOrder) {
   written = make(pantry.recipe(steps, "{order}mm"))
   expect most.lengths == written.lengths and most.accounts == written.accounts
   expect most.weighing == written.weighing and written.limiting == []
-  expect written.weighing is some(weighing) and weighing.short == []
+  expect written.recipe.is_weighed and written.weighing.short == []
 
   next = short_when_written(steps, pantry, order + 1)
   expect next != "" and (next else "") == most.recipe.color_names(most.limiting)

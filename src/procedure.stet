@@ -19,7 +19,7 @@ pub type Procedure {
   pub readonly stages: [Stage],
   pub readonly links: List<Link>,
 }
-  claim if @recipe.shelf is some(shelf) { are_in_order(shelf.mixes) }
+  claim are_in_order(@recipe.shelf.mixes)
 
   // Each stage but the last has its link.
   claim @links.size == @stages.size - 1
@@ -46,7 +46,7 @@ pub spec fn is_just_enough(stage: Stage, ends: Int, length: Int, wanted: Int) ->
 }
 
 pub fn Procedure.new(recipe: Recipe, stages: [Stage]) -> Procedure {
-  proved require if recipe.shelf is some(shelf) { are_in_order(shelf.mixes) }
+  proved require are_in_order(recipe.shelf.mixes)
 
   links = working_stages(stages).map(stage => link_for(stage, recipe.ends))
   Procedure { recipe, stages, links }

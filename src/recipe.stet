@@ -42,12 +42,15 @@ pub data Recipe {
   finest: Width,      // A detail that's thinner than this vanishes.
   ends: Size,         // Stretching ruins this much of each end, in millimeters before the stretch.
   steps: List<Step>,  // The last one, and no other, is a `keep`.
-  shelf: Shelf?,      // Without any line about the shelf, nothing is weighed.
+  shelf: Shelf,
+  is_weighed: Bool,  // Any line about the shelf asks for weights on the worksheet.
 }
 
 pub fn Recipe.color_names(self, colors: [ColorId]) -> Text {
   colors.map(color => @colors[color].name).join(", ")
 }
+
+type ShelfLine = density | scale | have | mix
 
 type Draft {
   colors: List<Color> = [],
@@ -55,11 +58,13 @@ type Draft {
   ends: Size? = none,
   steps: List<Step> = [],
   shelf: Shelf = Shelf {},
-  has_density: Bool = false,
+
+  // The shelf alone doesn't show which of these were read, since `density 1.3` leaves it as it was.
+  shelf_lines: Set<ShelfLine> = Set(),
 }
 
 pub fn parse(text: Str) -> Recipe {
-  claim if succeeds and result.shelf is some(stocked) { are_in_order(stocked.mixes) }
+  claim if succeeds { are_in_order(result.shelf.mixes) }
 
   var draft = Draft {}, last_line = 1
   for at, line in text.trim_prefix("\u{feff}").lines() {
@@ -74,13 +79,13 @@ pub fn parse(text: Str) -> Recipe {
     fail Mistake { line: last_line, message }
   }
 
-  is_weighed = draft.has_density or draft.shelf != Shelf {}
   Recipe {
     colors: draft.colors,
     finest: draft.finest else usual_finest,
     ends: draft.ends else usual_ends,
     steps: draft.steps,
-    shelf: if is_weighed { draft.shelf } else { none },
+    shelf: draft.shelf,
+    is_weighed: not draft.shelf_lines.is_empty(),
   }
 }
 
@@ -106,14 +111,8 @@ fn Draft.add(edit self, line: Size, statement: Str) {
   } else if input.accept("ends") {
     if @ends is not none { fail input.mistake("`ends` is already set") }
     @ends = input.length(0)
-  } else if input.accept("density") {
-    @read_density(edit input)
-  } else if input.accept("scale") {
-    @read_scale(edit input)
-  } else if input.accept("have") {
-    @read_stock(edit input)
-  } else if input.accept("mix") {
-    @read_mix(edit input)
+  } else if input.try_read(word => ShelfLine.from_name(word)) is some(kind) {
+    @read_shelf_line(edit input, kind)
   } else {
     @steps.push(@read_step(edit input, text, none))
   }
@@ -126,16 +125,28 @@ fn rgb(word: Str) -> [u8; 3]? {
   [red, green, blue]
 }
 
+fn Draft.read_shelf_line(edit self, edit input: Words, kind: ShelfLine) {
+  claim if are_in_order(old @shelf.mixes) { are_in_order(@shelf.mixes) }
+
+  match kind {
+    :density => @read_density(edit input)
+    :scale => @read_scale(edit input)
+    :have => @read_stock(edit input)
+    :mix => @read_mix(edit input)
+  }
+
+  @shelf_lines.add(kind)
+}
+
 fn Draft.read_density(edit self, edit input: Words) {
-  if @has_density { fail input.mistake("`density` is already set") }
-  @has_density = true
+  if @shelf_lines.has(:density) { fail input.mistake("`density` is already set") }
   @shelf.density = input.read("grams per ml from 0.1 to 20, with up to two decimals", word => {
     Density.of(try GramsPerMl.read(word))
   })
 }
 
 fn Draft.read_scale(edit self, edit input: Words) {
-  if @shelf.scale is not none { fail input.mistake("`scale` is already set") }
+  if @shelf_lines.has(:scale) { fail input.mistake("`scale` is already set") }
   @shelf.scale = input.read("a weight from 0.01g to 10g, with up to two decimals", word => {
     Scale.of(try Grams.read(try word.strip_suffix("g")))
   })

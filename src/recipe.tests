@@ -84,10 +84,17 @@ test "the shelf's lines can go anywhere after their colors" {
     == Shelf { scale: 0.25 }
 }
 
+test "any line about the shelf asks for weights, even one that gives the usual density" {
+  line = each("density 1.3", "scale 0.25g", "have 0g of red", "mix pink from 1 red, 1 white")
+  colors = "{palette}color pink #ec6f9a\n"
+  expect parse("{colors}{line}\nkeep 1mm of a").is_weighed
+  expect not parse("{colors}keep 1mm of a").is_weighed
+}
+
 test "a cane can be named like one of the shelf's lines" {
   name = each("density", "scale", "have", "mix")
   recipe = parse("{palette}{name} = rod red 9mm\nkeep 1mm of {name}")
-  expect recipe.steps[0].name == name and recipe.shelf is none
+  expect recipe.steps[0].name == name and not recipe.is_weighed and recipe.shelf == Shelf {}
 }
 
 test "a mistake about the shelf is explained, with its line" {

@@ -6,15 +6,12 @@ import ./blame { Warning }
 import ./ledger { Account }
 import ./plan { Plan }
 import ./section { ColorId }
-import ./shelf { Batch, Grams, Shelf, Weighing }
+import ./shelf { Batch, Grams }
 
 pub fn worksheet(plan: Plan) -> Text {
   var text = "{summary(plan)}\n\nClay, in units of 1 cubic mm (1,000 units are 1 ml)\n"
   for line in amounts(plan).lines() { text.add("  {line}\n") }
-  if plan.recipe.shelf is some(shelf) and plan.weighing is some(weighing) {
-    text.add(from_the_shelf(plan, shelf, weighing))
-    text.add(mixes(plan, weighing))
-  }
+  if plan.recipe.is_weighed { text.add(from_the_shelf(plan) + mixes(plan)) }
 
   text.add("\nSteps\n")
   for at, stage in plan.stages {
@@ -28,8 +25,8 @@ pub fn worksheet(plan: Plan) -> Text {
     for warning in plan.warnings { text.add("  {complaint(plan, warning)}\n") }
   }
 
-  if plan.weighing is some(weighing) and not weighing.short.is_empty() {
-    text.add("\nNot enough clay: {plan.recipe.color_names(weighing.short)}.\n")
+  if not plan.weighing.short.is_empty() {
+    text.add("\nNot enough clay: {plan.recipe.color_names(plan.weighing.short)}.\n")
   }
 
   if not plan.limiting.is_empty() {
@@ -83,10 +80,11 @@ fn percent(share: F64) -> Text {
 
 fn grams(weight: Grams) -> Text { "{weight.text().with_commas()} g" }
 
-fn from_the_shelf(plan: Plan, shelf: Shelf, weighing: Weighing) -> Text {
+fn from_the_shelf(plan: Plan) -> Text {
+  shelf = plan.recipe.shelf
   fineness: Text = if shelf.scale is some(scale) { ", weighed to {grams(scale)}" } else { "" }
   var text = "\nFrom the shelf, at {shelf.density} g per ml{fineness}\n"
-  for color, taken in weighing.taken {
+  for color, taken in plan.weighing.taken {
     if taken == 0 { continue }
     balance: Text = match shelf.stock.get(color) {
       none => ""
@@ -100,8 +98,8 @@ fn from_the_shelf(plan: Plan, shelf: Shelf, weighing: Weighing) -> Text {
   text
 }
 
-fn mixes(plan: Plan, weighing: Weighing) -> Text {
-  batches = weighing.batches.filter(batch => batch.part > 0)
+fn mixes(plan: Plan) -> Text {
+  batches = plan.weighing.batches.filter(batch => batch.part > 0)
   if batches.is_empty() { return "" }
   "\nMixes\n" + batches.map(batch => "  {mixing(plan, batch)}\n").join("")
 }
@@ -151,7 +149,8 @@ const most_percent_shown = 90
 
 fn amount(plan: Plan, color: ColorId, units: Size) -> Text {
   counted = "{units.with_commas()} {plan.recipe.colors[color].name}"
-  shelf = plan.recipe.shelf else return counted
+  if not plan.recipe.is_weighed { return counted }
+  shelf = plan.recipe.shelf
   (weight, share) = (grams(shelf.weight_of(units)), shelf.percent_needed(units))
   if shelf.scale is none or share > most_percent_shown { return "{counted} ({weight})" }
   "{counted} ({share}% of {weight})"

@@ -141,7 +141,11 @@ fn Shelf.weight_in_steps(self, by_step: [Size]) -> Grams {
   claim result.units == in_steps(self, by_step)
 
   var total: Grams = 0
-  for units in by_step { total += @weight_of(units) }
+  for units in by_step {
+    // Most steps add none of a color, and passing over those is quicker than weighing them.
+    if units > 0 { total += @weight_of(units) }
+  }
+
   total
 }
 

@@ -8,9 +8,8 @@ proof fn enough_for_less(procedure: Procedure, shorter: Length, longer: Length) 
 
   if trial(procedure, longer) returns :enough {
     measures_less(procedure, shorter, longer)
-    if procedure.recipe.shelf is some(shelf) {
-      (less, more) = (procedure.measure(shorter).added, procedure.measure(longer).added)
-      less_is_never_short(shelf, less, shelf.weigh_out(less), more, shelf.weigh_out(more))
-    }
+    shelf = procedure.recipe.shelf
+    (less, more) = (procedure.measure(shorter).added, procedure.measure(longer).added)
+    less_is_never_short(shelf, less, shelf.weigh_out(less), more, shelf.weigh_out(more))
   }
 }
