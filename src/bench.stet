@@ -17,7 +17,7 @@ const most_corners = 20_000_000
 // A piece that's a smaller share of a bundle than this has a space too thin for floats to describe.
 const least_share = 1e-9
 
-// Clay that a step takes from the packet, by the area that it covers in square millimeters.
+// Clay that a step takes from the shelf, by the area that it covers in square millimeters.
 pub data Addition { color: ColorId, area: F64 }
 
 pub data Stage {

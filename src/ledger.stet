@@ -6,7 +6,7 @@ pub const most_units = 1_000_000_000_000_000_000
 
 pub data Account { start: Int, cane: Int, scrap: Int, leftovers: Int }
 
-// `added` has, for each color, the units that each step takes from the packet.
+// `added` has, for each color, the units that each step takes from the shelf.
 pub fn can_count(added: [List<Size>]) -> Bool {
   claim result == (added.sum(by_step => by_step.sum()) <= most_units)
   claim if result {
@@ -21,7 +21,7 @@ pub fn can_count(added: [List<Size>]) -> Bool {
   total <= most_units
 }
 
-// `added` has the units that each step takes from the packet, and `lengths` are the plan's.
+// `added` has the units that each step takes from the shelf, and `lengths` are the plan's.
 pub fn account_for(links: [Link], lengths: [Length], added: [Size]) -> Account {
   require flows_forward(links), lengths.size == links.size + 1, added.size == links.size
   proved require added.sum() <= most_units

@@ -101,7 +101,7 @@ fn units_by_step(stages: [Stage], color: ColorId, needed: [Length]) -> List<Size
   List<Size>.filled_by(stages.size, at => units_added(stages[at], color, needed[at]))
 }
 
-// Returns how much of a color a step takes from the packet, rounded up to whole units.
+// Returns how much of a color a step takes from the shelf, rounded up to whole units.
 pub fn units_added(stage: Stage, color: ColorId, length: Length) -> Size {
   (area_added(stage, color) * F64(length)).ceil().to_int()
     else panic("widths and lengths are limited")

@@ -55,7 +55,7 @@ pub spec fn takes_what_is_named(stages: [Stage]) -> Bool {
   }
 }
 
-// The colors that a stage takes from the packet are those in its step.
+// The colors that a stage takes from the shelf are those in its step.
 pub spec fn adds_what_is_named(stage: Stage) -> Bool {
   stage.additions.map(addition => addition.color) == colors_named(stage.step.action)
 }

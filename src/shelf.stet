@@ -4,9 +4,9 @@ part proofs/shelf
 import ./section { ColorId }
 import ./weights {
   adds_no_more, all_parts, are_in_order, can_show, can_show_all, divides_all, in_steps, is_balanced,
-  is_in_lowest_terms, is_least_part, is_short, just_makes_up, left_after, made_by, meets_each_need,
-  meets_need, need_of, never_runs_out, no_mix_is_short, notch_of, parts_of, rounded_weight, used_by,
-  weighable_stock,
+  is_enough_percent, is_in_lowest_terms, is_least_part, is_short, just_makes_up, left_after,
+  made_by, meets_each_need, meets_need, need_of, never_runs_out, no_mix_is_short, notch_of,
+  parts_of, rounded_weight, used_by, weighable_stock,
 }
 
 pub type Grams = Decimal(2)
@@ -64,22 +64,25 @@ pub fn Mix.total_parts(self) -> Int { @ingredients.sum(ingredient => ingredient.
 // Every weight that's weighed out is a multiple of this many hundredths of a gram.
 fn Shelf.notch(self) -> Int { @scale?.units else 1 }
 
-pub fn Shelf.weight_of(self, units: Size) -> Grams {
-  claim result.units == rounded_weight(self, units)
+// What a ml weighs, in hundredths of a gram.
+fn Shelf.hundredths_per_ml(self) -> Int { @density.units }
 
-  hundredths = units.mul_div(@density.units, units_per_ml, :ceiling) else never
+// `volume` is in units of clay. It isn't called `units`, since a Decimal's are its hundredths.
+pub fn Shelf.weight_of(self, volume: Size) -> Grams {
+  claim result.units == rounded_weight(self, volume)
+
+  hundredths = volume.mul_div(@hundredths_per_ml(), units_per_ml, :ceiling) else never
   Grams.units(hundredths.round_up(@notch()))
 }
 
-// Returns how much of their rounded weight these units really weigh, rounded up to a whole percent.
-pub fn Shelf.percent_needed(self, units: Size) -> Int {
-  require units > 0
+// Returns how much of its rounded weight this volume really weighs, rounded up to a whole percent.
+pub fn Shelf.percent_needed(self, volume: Size) -> Int {
+  require volume > 0
   claim 1 <= result <= 100
-  claim (result - 1) * rounded_weight(self, units) * 10
-    < units * @density.units
-    <= result * rounded_weight(self, units) * 10
+  claim is_enough_percent(self, volume, result) and not is_enough_percent(self, volume, result - 1)
 
-  units.mul_div(100 * @density.units, @weight_of(units).units * units_per_ml, :ceiling) else never
+  rounded_hundredths = @weight_of(volume).units
+  volume.mul_div(100 * @hundredths_per_ml(), units_per_ml * rounded_hundredths, :ceiling) else never
 }
 
 // `added` has, for each color, the units that each step adds.

@@ -20,8 +20,17 @@ pub spec fn notch_of(shelf: Shelf) -> Int {
 
 pub spec fn rounded_up(weight: Int, step: Int) -> Int { (weight + step - 1) / step * step }
 
-pub spec fn rounded_weight(shelf: Shelf, units: Int) -> Int {
-  rounded_up((units * shelf.density.units + 999) / 1000, notch_of(shelf))
+// `volume` is in cubic millimeters, so this is in thousandths of a hundredth of a gram.
+pub spec fn exact_weight(shelf: Shelf, volume: Int) -> Int { volume * shelf.density.units }
+
+pub spec fn rounded_weight(shelf: Shelf, volume: Int) -> Int {
+  rounded_up((exact_weight(shelf, volume) + 999) / 1000, notch_of(shelf))
+}
+
+// This percentage of the rounded weight is at least the exact one.
+pub spec fn is_enough_percent(shelf: Shelf, volume: Int, percent: Int) -> Bool {
+  rounded_in_thousandths = rounded_weight(shelf, volume) * 1000
+  percent * rounded_in_thousandths >= 100 * exact_weight(shelf, volume)
 }
 
 pub spec fn in_steps(shelf: Shelf, by_step: [Size]) -> Int {
