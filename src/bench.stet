@@ -3,19 +3,28 @@
 part proofs/bench
 
 import ./bundles
+import ./lengths { nearest_picometer }
 import ./recipe { Action, Portion, Recipe, Step }
 import ./routing {
   adds_what_is_named, are_named, colors_named, is_latest, one_by_one, pieces_made, pieces_named,
   repetition, takes_what_is_named, uses_each_piece_once,
 }
 import ./section { Allowance, ColorId, Section, TooIntricate }
-import ./words { Mistake, widest }
+import ./words { Mistake, Width, widest }
 
 // Each bundle of bundles multiplies the drawing, so a short recipe could otherwise fill any memory.
 const most_corners = 20_000_000
 
 // A piece that's a smaller share of a bundle than this has a space too thin for floats to describe.
 const least_share = 1e-9
+
+// Widths are written and printed in hundredths of a millimeter. With this slack, a cane whose width
+// rounds to the limit is within it, though floats may measure it as a hair more.
+const half_a_hundredth = 0.005
+
+// Floats may measure a 10 mm rod as a hair more, and stretching it to 10 mm still has to be
+// refused. So a stretch has to take off this many millimeters, which is far more than that error.
+const least_narrowing = 1e-6
 
 // Clay that a step takes from the shelf, by the area that it covers in square millimeters.
 pub data Addition { color: ColorId, area: F64 }
@@ -83,27 +92,15 @@ fn Bench.perform(edit self, step: Step) {
 
   (sources, portions) = @gather(step)
   pieces = @lay_out(step, sources, portions)
-  if step.action is not :keep(_) and @by_name.get(step.name) is some(at) and @stages[at].spare > 0 {
-    left = @stages[at].spare.with_noun("piece", "pieces")
-    fail mistake(step, "{step.name} still has {left}, so start this line with a new name and `=`")
-  }
-
-  areas = pieces.map(piece => piece.area())
-  if areas.min() is some(least) and least < areas.sum() * least_share {
-    fail mistake(step, "one of these pieces is less than a billionth of the bundle")
-  }
-
-  width_before = picometers(pieces.first()?.width() else 0.0)
-  made = make(step, @stages.size, pieces, @corners_left) catch TooIntricate(_) {
+  @check_name_is_free(step)
+  check_shares(step, pieces)
+  width_before = nearest_picometer(pieces.first()?.width() else 0.0)
+  made = section_made(step, @stages.size, pieces, @corners_left) catch TooIntricate(_) {
     fail too_intricate(step)
   }
 
-  if made.width() > F64(widest) + 0.005 {
-    fail mistake(step, "{step.name} would be more than ten meters across")
-  }
-
-  @corners_left -= made.corner_count()
-  if @corners_left < 0 { fail too_intricate(step) }
+  check_width(step, made)
+  @spend_corners(step, made)
   @by_name[step.name] = @stages.size
   spare = if step.action is :cut(count) { count } else { 1 }
   additions = additions_of(step.action, made)
@@ -112,8 +109,30 @@ fn Bench.perform(edit self, step: Step) {
   proof new_stage_takes_what_is_named(old @stages, @stages)
 }
 
-fn picometers(millimeters: F64) -> Size {
-  (millimeters * 1e9).round().to_int() else panic("widths are limited")
+// Giving a name to a new cane would lose any pieces that still go by it.
+fn Bench.check_name_is_free(self, step: Step) {
+  if step.action is not :keep(_) and @by_name.get(step.name) is some(at) and @stages[at].spare > 0 {
+    left = @stages[at].spare.with_noun("piece", "pieces")
+    fail mistake(step, "{step.name} still has {left}, so start this line with a new name and `=`")
+  }
+}
+
+fn check_shares(step: Step, pieces: [Section]) {
+  areas = pieces.map(piece => piece.area())
+  if areas.min() is some(least) and least < areas.sum() * least_share {
+    fail mistake(step, "one of these pieces is less than a billionth of the bundle")
+  }
+}
+
+fn check_width(step: Step, made: Section) {
+  if made.width() > F64(widest) + half_a_hundredth {
+    fail mistake(step, "{step.name} would be more than ten meters across")
+  }
+}
+
+fn Bench.spend_corners(edit self, step: Step, made: Section) {
+  @corners_left -= made.corner_count()
+  if @corners_left < 0 { fail too_intricate(step) }
 }
 
 fn too_intricate(step: Step) -> Mistake {
@@ -247,7 +266,13 @@ fn Stage.hand_over(edit self, count: Size, taker: Size) -> Bool {
   true
 }
 
-fn make(step: Step, number: Size, take pieces: List<Section>, corners_left: Int) -> Section {
+// Returns the cross section that a step makes. `number` is its position, which names its detail.
+fn section_made(
+  step: Step,
+  number: Size,
+  take pieces: List<Section>,
+  corners_left: Int,
+) -> Section {
   var allowance = Allowance { corners: corners_left }
   match step.action {
     :rod(color, diameter) => section.rod(color, F64(diameter), number)
@@ -258,12 +283,7 @@ fn make(step: Step, number: Size, take pieces: List<Section>, corners_left: Int)
       pieces.remove(0)
     }
     :stretch(width) => {
-      now = pieces[0].width()
-      if F64(width) > now - 1e-6 {
-        sizes = "{step.takes[0].cane} is {now.round_to(2)} mm across"
-        fail mistake(step, "stretching makes a cane narrower, and {sizes}")
-      }
-
+      check_narrows(step, pieces[0], width)
       pieces[0].stretch(F64(width))
       pieces.remove(0)
     }
@@ -275,6 +295,14 @@ fn make(step: Step, number: Size, take pieces: List<Section>, corners_left: Int)
       if packing is some(color) { return bundles.packed_ring(pieces, middle, color) }
       bundles.ring(pieces, middle, edit allowance)
     }
+  }
+}
+
+fn check_narrows(step: Step, piece: Section, wanted: Width) {
+  now = piece.width()
+  if F64(wanted) > now - least_narrowing {
+    sizes = "{step.takes[0].cane} is {now.round_to(2)} mm across"
+    fail mistake(step, "stretching makes a cane narrower, and {sizes}")
   }
 }
 

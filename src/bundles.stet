@@ -70,6 +70,10 @@ pub fn ring(take pieces: List<Section>, take core: Section?, edit allowance: All
   squeezed(outline, pieces)
 }
 
+// A mold has to be convex, as a slice of a circle is up to a half. The slack is for a ring of two
+// equal pieces, where floats may make one's share a hair more than that.
+const about_half = 0.501
+
 // Fits a piece between an arc and its copy that's `hole` times as far from the origin. The arc is
 // `share` of a full circle.
 fn fit_under_arc(
@@ -81,7 +85,7 @@ fn fit_under_arc(
 ) {
   tilt = angle_of(arc[0]) + share * pi - pi / 2.0
   upright = arc.map(corner => rotated(corner, geometry.direction(-tilt)))
-  if hole == 0.0 and share < 0.501 {
+  if hole == 0.0 and share < about_half {
     piece.press_into([point(0.0, 0.0)] + upright, edit allowance)
   } else {
     // This space is too curved to be a mold, so the piece is pressed into a trapezoid and then

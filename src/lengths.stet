@@ -13,7 +13,12 @@ pub fn Gain.ratio(self) -> F64 { F64(@to) / F64(@from) }
 
 // A picometer is a billionth of a millimeter. That's coarse enough to hide the rounding of floats
 // in a measured width, and finer than an atom.
-const picometers_per_hundredth = 10_000_000
+const picometers_per_millimeter = 1_000_000_000
+const picometers_per_hundredth = picometers_per_millimeter / 100
+
+pub fn nearest_picometer(millimeters: F64) -> Size {
+  (millimeters * F64(picometers_per_millimeter)).round().to_int() else panic("widths are limited")
+}
 
 pub spec fn in_picometers(width: Width) -> Int { width.units * picometers_per_hundredth }
 
