@@ -39,6 +39,21 @@ pub data Stage {
   width_before: Size,       // That of its first piece, once turned, in picometers. A new rod has 0.
 }
 
+// A piece that a step takes: the stage that it's from, and the portion of the step that names it.
+data Piece { source: Size, portion: Portion }
+
+// All that a step takes. Only a ring can have a middle.
+data Taken { listed: List<Piece>, middle: Piece? }
+
+// A ring's middle comes last.
+fn Taken.sources(self) -> List<Size> {
+  claim result == sources_of(@in_order())
+
+  var sources = @listed.map(piece => piece.source)
+  if @middle is some(piece) { sources.push(piece.source) }
+  sources
+}
+
 type Bench { stages: List<Stage> = [], by_name: Map<Text, Size> = Map(), corners_left: Int }
 
 // Returns a stage for each step. Every stage but the last has a taker.
@@ -90,12 +105,15 @@ fn Bench.perform(edit self, step: Step) {
   claim if succeeds { @has_latest_names() }
   claim if succeeds { adds_what_is_named(@stages[@stages.size - 1]) }
 
-  (sources, portions) = @gather(step)
-  pieces = @lay_out(step, sources, portions)
+  taken = @gather(step)
+  sources = taken.sources()
+  @check_room_to_lay_out(step, sources)
+  pieces = taken.listed.map(piece => @lay_out(piece))
+  middle = taken.middle.map(piece => @lay_out(piece))
   @check_name_is_free(step)
-  check_shares(step, pieces)
+  check_shares(step, pieces, middle)
   width_before = nearest_picometer(pieces.first()?.width() else 0.0)
-  made = section_made(step, @stages.size, pieces, @corners_left) catch TooIntricate(_) {
+  made = section_made(step, @stages.size, pieces, middle, @corners_left) catch TooIntricate(_) {
     fail too_intricate(step)
   }
 
@@ -109,6 +127,15 @@ fn Bench.perform(edit self, step: Step) {
   proof new_stage_takes_what_is_named(old @stages, @stages)
 }
 
+// Laying out copies every piece, so their corners are counted first.
+fn Bench.check_room_to_lay_out(self, step: Step, sources: [Size]) {
+  var corners = 0
+  for source in sources {
+    corners += @stages[source].section.corner_count()
+    if corners > @corners_left { fail too_intricate(step) }
+  }
+}
+
 // Giving a name to a new cane would lose any pieces that still go by it.
 fn Bench.check_name_is_free(self, step: Step) {
   if step.action is not :keep(_) and @by_name.get(step.name) is some(at) and @stages[at].spare > 0 {
@@ -117,8 +144,9 @@ fn Bench.check_name_is_free(self, step: Step) {
   }
 }
 
-fn check_shares(step: Step, pieces: [Section]) {
-  areas = pieces.map(piece => piece.area())
+fn check_shares(step: Step, pieces: [Section], middle: Section?) {
+  var areas = pieces.map(piece => piece.area())
+  if middle is some(piece) { areas.push(piece.area()) }
   if areas.min() is some(least) and least < areas.sum() * least_share {
     fail mistake(step, "one of these pieces is less than a billionth of the bundle")
   }
@@ -139,58 +167,39 @@ fn too_intricate(step: Step) -> Mistake {
   mistake(step, "by now the pattern has too many parts to draw")
 }
 
-// Takes a step's pieces off the bench. For each piece, it returns the stage that it came from and
-// the portion that it's in. The middle of a ring comes last.
-fn Bench.gather(edit self, step: Step) -> (List<Size>, List<Portion>) {
+// Takes a step's pieces off the bench.
+fn Bench.gather(edit self, step: Step) -> Taken {
   proved require @has_latest_names()
-  claim if succeeds { result.1 == pieces_named(step) }
-  claim if succeeds { are_named(old @stages, @stages.size, result.0, result.1) }
-  claim @stages.size == old @stages.size
+  claim if succeeds { portions_of(result.in_order()) == pieces_named(step) }
+  claim if succeeds { have_been_taken(old @stages, @stages, result.in_order(), 1) }
+
+  listed = @gather_listed(step)
+  :ring(some(core), _) = step.action else return Taken { listed, middle: none }
+  source = @reserve(step, Portion { ..core, count: 1 }, 1)
+  Taken { listed, middle: Piece { source, portion: core } }
+}
+
+// Takes the pieces in a step's list, as many times over as it says.
+fn Bench.gather_listed(edit self, step: Step) -> List<Piece> {
+  proved require @has_latest_names()
   claim if succeeds {
-    every source in result.0 { source < @stages.size }
+    portions_of(result) == repetition(one_by_one(step.takes), step.times)
   }
 
-  claim if succeeds {
-    every at, stage in old @stages {
-      has_handed_over(stage, @stages[at], result.0.count(source => source == at), @stages.size)
-    }
-  }
+  claim if succeeds { have_been_taken(old @stages, @stages, result, 1) }
 
-  var sources = List<Size>(), portions = List<Portion>()
+  var once = List<Piece>()
   for done, portion in step.takes {
-    invariant portions == one_by_one(step.takes[..done])
-    invariant are_named(old @stages, @stages.size, sources, portions)
-    invariant @stages.size == old @stages.size
-    invariant every source in sources { source < @stages.size }
-    invariant every at, stage in old @stages {
-      has_handed_over(
-        stage,
-        @stages[at],
-        sources.count(source => source == at) * step.times,
-        @stages.size,
-      )
-    }
+    invariant portions_of(once) == one_by_one(step.takes[..done])
+    invariant have_been_taken(old @stages, @stages, once, step.times)
 
-    sources.grow_by(portion.count, @reserve(step, portion, step.times))
-    portions.grow_by(portion.count, portion)
+    piece = Piece { source: @reserve(step, portion, step.times), portion }
+    once.grow_by(portion.count, piece)
     proof repetition_of_one(portion, portion.count)
   }
 
-  prove every at in 0..@stages.size {
-    repetition(sources, step.times).count(source => source == at)
-      == sources.count(source => source == at) * step.times
-  } by {
-    count_in_repetition(sources, step.times, at)
-  }
-
-  proof named_in_repetition(old @stages, sources, portions, step.times)
-  (sources, portions) = (repeated(sources, step.times), repeated(portions, step.times))
-  if step.action is :ring(some(core), _) {
-    sources.push(@reserve(step, Portion { ..core, count: 1 }, 1))
-    portions.push(core)
-  }
-
-  (sources, portions)
+  proof taken_in_repetition(old @stages, @stages, once, step.times)
+  repeated(once, step.times)
 }
 
 fn repeated<T: Copy>(items: [T], times: Size) -> List<T> {
@@ -206,19 +215,12 @@ fn repeated<T: Copy>(items: [T], times: Size) -> List<T> {
   all
 }
 
-// Returns the cross section of each piece, flipped and turned as its portion says.
-fn Bench.lay_out(self, step: Step, sources: [Size], portions: [Portion]) -> List<Section> {
-  var pieces = List<Section>(), corners = 0
-  for at, portion in portions {
-    corners += @stages[sources[at]].section.corner_count()
-    if corners > @corners_left { fail too_intricate(step) }
-    var piece = copy @stages[sources[at]].section
-    if portion.is_flipped { piece.flip() }
-    if portion.degrees != 0 { piece.turn(-F64(portion.degrees).to_radians()) }
-    pieces.push(piece)
-  }
-
-  pieces
+// Returns a piece's cross section, flipped and turned as its portion says.
+fn Bench.lay_out(self, piece: Piece) -> Section {
+  var placed = copy @stages[piece.source].section
+  if piece.portion.is_flipped { placed.flip() }
+  if piece.portion.degrees != 0 { placed.turn(-F64(piece.portion.degrees).to_radians()) }
+  placed
 }
 
 // Hands pieces to the stage that's about to be made, and returns the stage that they're from.
@@ -271,12 +273,13 @@ fn section_made(
   step: Step,
   number: Size,
   take pieces: List<Section>,
+  take middle: Section?,
   corners_left: Int,
 ) -> Section {
   var allowance = Allowance { corners: corners_left }
   match step.action {
     :rod(color, diameter) => section.rod(color, F64(diameter), number)
-    :blend(middle, edge, diameter) => section.blend(middle, edge, F64(diameter), number)
+    :blend(inner, outer, diameter) => section.blend(inner, outer, F64(diameter), number)
     :wrap(color, thickness) => section.wrapped(pieces.remove(0), color, F64(thickness), number)
     :press(shape) => {
       pieces[0].press(shape, edit allowance)
@@ -290,11 +293,8 @@ fn section_made(
     :cut(_) | :keep(_) => pieces.remove(0)
     :row => bundles.row(pieces, edit allowance)
     :stack => bundles.stack(pieces, edit allowance)
-    :ring(core, packing) => {
-      middle = if core is none { none } else { pieces.pop() }
-      if packing is some(color) { return bundles.packed_ring(pieces, middle, color) }
-      bundles.ring(pieces, middle, edit allowance)
-    }
+    :ring(_, some(packing)) => bundles.packed_ring(pieces, middle, packing)
+    :ring(_, none) => bundles.ring(pieces, middle, edit allowance)
   }
 }
 

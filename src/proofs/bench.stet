@@ -18,6 +18,24 @@ spec fn has_handed_over(before: Stage, after: Stage, count: Int, taker: Int) -> 
     and every at in before.takers.size..after.takers.size { after.takers[at] == taker }
 }
 
+spec fn Taken.in_order(self) -> [Piece] {
+  if @middle is some(piece) { @listed + [piece] } else { @listed }
+}
+
+spec fn sources_of(pieces: [Piece]) -> [Size] { pieces.map(piece => piece.source) }
+
+spec fn portions_of(pieces: [Piece]) -> [Portion] { pieces.map(piece => piece.portion) }
+
+// Each piece is from the cane that it names, and they've all been handed over `times` times.
+spec fn have_been_taken(before: [Stage], after: [Stage], pieces: [Piece], times: Int) -> Bool {
+  after.size == before.size
+    and are_named(before, before.size, sources_of(pieces), portions_of(pieces))
+    and every at, stage in before {
+      count = sources_of(pieces).count(source => source == at)
+      has_handed_over(stage, after[at], count * times, before.size)
+    }
+}
+
 proof fn new_stage_uses_each_once(before: [Stage], after: [Stage]) {
   require uses_each_piece_once(before), after.size == before.size + 1
 
@@ -66,6 +84,28 @@ proof fn new_stage_takes_what_is_named(before: [Stage], after: [Stage]) {
 proof fn repetition_of_one(portion: Portion, times: Size) {
   claim repetition([portion], times).size == times
   claim every each in repetition([portion], times) { each == portion }
+}
+
+proof fn taken_in_repetition(before: [Stage], after: [Stage], once: [Piece], times: Size) {
+  require have_been_taken(before, after, once, times)
+  claim have_been_taken(before, after, repetition(once, times), 1)
+  claim portions_of(repetition(once, times)) == repetition(portions_of(once), times)
+
+  parts_of_repetition(once, times)
+  named_in_repetition(before, sources_of(once), portions_of(once), times)
+  prove every at in 0..before.size {
+    repetition(sources_of(once), times).count(source => source == at)
+      == sources_of(once).count(source => source == at) * times
+  } by {
+    count_in_repetition(sources_of(once), times, at)
+  }
+}
+
+proof fn parts_of_repetition(pieces: [Piece], times: Size) {
+  claim sources_of(repetition(pieces, times)) == repetition(sources_of(pieces), times)
+  claim portions_of(repetition(pieces, times)) == repetition(portions_of(pieces), times)
+
+  if times > 0 { parts_of_repetition(pieces, times - 1) }
 }
 
 proof fn named_in_repetition(stages: [Stage], sources: [Size], portions: [Portion], times: Size) {
