@@ -1,15 +1,14 @@
 import tasks
 import ./geometry { Point, angle_of, centroid, direction, point, rotated }
-import ./samples { Layout, Sample }
+import ./samples { Layout, Sample, mistake_in }
 import ./shapes { Shape }
 
 const start = "color red #ff0000\ncolor white #ffffff\na = rod red 10mm\n"
 
 fn stages_of(steps: Str) -> List<Stage> { follow(recipe.parse(start + steps)) }
 
-fn complaint(steps: Str, corner_limit: Int = most_corners) -> Text {
-  _ = follow(recipe.parse(start + steps), corner_limit) catch e { return "{e.line}: {e.message}" }
-  "none"
+fn bench_mistake(steps: Str, corner_limit: Int = most_corners) -> Text {
+  mistake_in(() => { _ = follow(recipe.parse(start + steps), corner_limit) })
 }
 
 test "each piece goes to the step that takes it, and the rest are spare" {
@@ -128,38 +127,40 @@ test "any piece can be turned before or after it's made round" (sample: Sample, 
 }
 
 test "no piece is used twice" {
-  expect complaint("b = wrap a in red 1mm\nkeep 1mm of a")
+  expect bench_mistake("b = wrap a in red 1mm\nkeep 1mm of a")
     == "5: the recipe needs 2 pieces of a by now, but line 3 only makes 1"
-  expect complaint("cut a into 4\nb = ring 2 a 2 times around a\nkeep 1mm of b")
+  expect bench_mistake("cut a into 4\nb = ring 2 a 2 times around a\nkeep 1mm of b")
     == "5: the recipe needs 5 pieces of a by now, but line 4 only makes 4"
 }
 
 test "no cane is forgotten" {
-  expect complaint("b = rod red 1mm\nkeep 1mm of b") == "3: a never goes into the cane that's kept"
-  expect complaint("cut a into 3\nstretch a to 2mm\nkeep 1mm of a")
+  expect bench_mistake("b = rod red 1mm\nkeep 1mm of b")
+    == "3: a never goes into the cane that's kept"
+  expect bench_mistake("cut a into 3\nstretch a to 2mm\nkeep 1mm of a")
     == "5: a still has 2 pieces, so start this line with a new name and `=`"
-  expect complaint("cut a into 3\nkeep 1mm of a") == "none"
+  expect bench_mistake("cut a into 3\nkeep 1mm of a") == "none"
 }
 
 test "impossible steps are refused" {
-  expect complaint("keep 1mm of b") == "4: no cane is called b"
-  expect complaint("stretch a to 10mm\nkeep 1mm of a")
+  expect bench_mistake("keep 1mm of b") == "4: no cane is called b"
+  expect bench_mistake("stretch a to 10mm\nkeep 1mm of a")
     == "4: stretching makes a cane narrower, and a is 10 mm across"
-  expect complaint("wrap a in red 4995mm\nkeep 1mm of a") == "none"
-  expect complaint("wrap a in red 4996mm\nkeep 1mm of a")
+  expect bench_mistake("wrap a in red 4995mm\nkeep 1mm of a") == "none"
+  expect bench_mistake("wrap a in red 4996mm\nkeep 1mm of a")
     == "4: a would be more than ten meters across"
 }
 
 test "a pattern that keeps doubling is stopped" {
   doubling = "cut a into 2\na = stack 2 a\nstretch a to 5mm\n".repeat(40)
-  expect complaint("{doubling}keep 1mm of a", 5000).ends_with("too many parts to draw")
+  expect bench_mistake("{doubling}keep 1mm of a", 5000).ends_with("too many parts to draw")
 }
 
 test "a speck can't be squeezed around a huge core" {
   speck = "cut a into 1000\na = row 1000 a\nstretch a to 0.01mm\ncut a into 2\n"
-  expect complaint("{speck}core = rod white 9000mm\nb = ring 2 a around core\nkeep 1mm of b")
+  expect bench_mistake("{speck}core = rod white 9000mm\nb = ring 2 a around core\nkeep 1mm of b")
     == "9: one of these pieces is less than a billionth of the bundle"
-  expect complaint("{speck}core = rod white 9mm\nb = ring 2 a around core\nkeep 1mm of b") == "none"
+  expect bench_mistake("{speck}core = rod white 9mm\nb = ring 2 a around core\nkeep 1mm of b")
+    == "none"
 }
 
 // Bending these 5,000 stripes turns their 20,000 corners into hundreds of thousands.
@@ -175,7 +176,7 @@ const stripes = """
 // 100,000 corners take 1.6 MB, and their regions a few more.
 fn expect_refused_in_little_memory(steps: Str) {
   limits = tasks.Limits { memory: 8 << 20 }
-  message = tasks.isolated(limits, () => complaint("{steps}\nkeep 1mm of a", 100_000))
+  message = tasks.isolated(limits, () => bench_mistake("{steps}\nkeep 1mm of a", 100_000))
   expect message == "{3 + steps.lines().size}: by now the pattern has too many parts to draw"
 }
 

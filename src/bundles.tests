@@ -1,5 +1,5 @@
 import ./geometry { centroid }
-import ./samples { covers, plenty }
+import ./samples { Degrees, covers, plenty }
 import ./section { rod, wrapped }
 
 const border = 0
@@ -9,7 +9,6 @@ const packing = 1
 const first_color = 2
 
 type Millimeters = Int where 1 <= it <= 30
-type Degrees = Int where 0 <= it < 360
 type PieceCount = Int where 3 <= it <= 5
 data Sample { diameter: Millimeters, shape: Shape, degrees: Degrees }
 type Layout = row | stack | ring | cored_ring | packed_ring | cored_packed_ring

@@ -1,6 +1,6 @@
 import ./bundles
 import ./geometry { Polygon }
-import ./samples { covers, plenty }
+import ./samples { Degrees, covers, plenty, turned }
 import ./section
 import ./shapes { Shape, rectangle }
 
@@ -29,8 +29,6 @@ fn plain_distance(corners: [Point], outline: [Point]) -> F64 {
 
   least
 }
-
-type Degrees = Int where 0 <= it < 360
 
 test "a gap is what a plain search finds" (first: Shape, degrees: Degrees, second: Shape) {
   var allowance = plenty
@@ -69,24 +67,21 @@ test "a rod is never thicker than a slot that it fits in" (
   outline = cane.inside[0].outline
   var plain = F64.infinity()
   for tenths in 0..1800 {
-    heading = geometry.direction((F64(tenths) / 10.0).to_radians())
-    plain = min(plain, bounds(outline.map(p => geometry.rotated(p, heading))).width())
+    plain = min(plain, bounds(turned(outline, F64(tenths) / 10.0)).width())
   }
 
   expect breadth(outline) <= plain + 1e-9
 }
 
 test "corners along a straight edge don't change a width" (degrees: Degrees) {
-  heading = geometry.direction(F64(degrees).to_radians())
-  box = rectangle(9.0, 2.0).map(p => geometry.rotated(p, heading))
+  box = turned(rectangle(9.0, 2.0), F64(degrees))
   outline =
     List.filled_by(40, at => box[at / 10].mix(next_corner(box, at / 10), F64(at % 10) / 10.0))
   expect breadth(outline).is_near(2.0, 1e-9)
 }
 
 test "the circle in a flat triangle is found, to 1%" (degrees: Degrees) {
-  heading = geometry.direction(F64(degrees).to_radians())
-  flat = [point(0.0, 0.0), point(9.0, 0.0), point(3.0, 1.0)].map(p => geometry.rotated(p, heading))
+  flat = turned([point(0.0, 0.0), point(9.0, 0.0), point(3.0, 1.0)], F64(degrees))
   exact = 2.0 * area(flat) / perimeter(flat)
   expect 0.99 * exact < largest_circle(flat, 9.0) <= exact + 1e-9
 }
@@ -138,8 +133,7 @@ test "no circle that's a tenth larger than the one that's found would fit" (rod:
 }
 
 test "turning or flipping a rod doesn't change its breadth" (rod: Squeezed, degrees: Degrees) {
-  heading = geometry.direction(F64(degrees).to_radians())
-  moved = rod.outline().reversed().map(p => geometry.rotated(point(-p.x, p.y), heading))
+  moved = turned(rod.outline().reversed().map(p => point(-p.x, p.y)), F64(degrees))
   expect breadth(moved).is_near(breadth(rod.outline()), 1e-6)
 }
 

@@ -1,7 +1,7 @@
 import ./gauge
 import ./pictures
 import ./report
-import ./samples { Pantry, Sample, bullseye, palette }
+import ./samples { Pantry, Sample, bullseye, mistake_in, palette }
 import ./words { Mistake, Width }
 
 test "the amounts for a bullseye, as worked by hand" {
@@ -335,23 +335,22 @@ fn most_of(lines: Str) -> (Length, Text) {
   (plan.kept_length(), plan.recipe.color_names(plan.limiting))
 }
 
-fn refusal(lines: Str) -> Text {
-  _ = most_of(lines) catch e { return "{e.line}: {e.message}" }
-  "none"
+fn most_mistake(lines: Str) -> Text {
+  mistake_in(() => { _ = most_of(lines) })
 }
 
 test "`keep most` needs an unmixed color in the cane that can run out" {
   mixes = "color gold #f6bd3c\nmix blue from 1 gold, 1 white\nmix red from 1 blue, 1 white\n"
   shelf: Text = each("", "density 1", "have 1g of blue", "{mixes}have 9g of blue\nhave 9g of red")
-  expect refusal("{shelf}\na = rod red 10mm").contains("needs a `have` line")
+  expect most_mistake("{shelf}\na = rod red 10mm").contains("needs a `have` line")
   expect most_of("{mixes}have 2.56g of gold\na = rod red 10mm") == (100, "gold")
 }
 
 test "`keep most` is refused only if 1 mm is short or past a limit" {
   expect most_of("have 0.11g of red\na = rod red 10mm") == (1, "red")
-  expect refusal("have 0g of blue\nhave 0.1g of red\na = rod red 10mm\nwrap a in blue 1mm")
+  expect most_mistake("have 0g of blue\nhave 0.1g of red\na = rod red 10mm\nwrap a in blue 1mm")
     == "8: even 1 mm would run short of red, blue"
-  expect refusal("have 0g of red\nends 500000mm\na = rod red 10mm\nstretch a to 5mm")
+  expect most_mistake("have 0g of red\nends 500000mm\na = rod red 10mm\nstretch a to 5mm")
     == "7: this step would need more than a kilometer of cane"
 }
 

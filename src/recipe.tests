@@ -1,10 +1,11 @@
+import ./samples { mistake_in }
+
 const palette = "color red #ff0000\ncolor white #FFffFF\n"
 
 fn step_of(line: Str) -> Step { parse("{palette}{line}\nkeep 1mm of a").steps[0] }
 
-fn complaint(text: Str) -> Text {
-  _ = parse(text) catch e { return "{e.line}: {e.message}" }
-  "none"
+fn parsing_mistake(text: Str) -> Text {
+  mistake_in(() => { _ = parse(text) })
 }
 
 test "colors, settings and comments" {
@@ -71,7 +72,7 @@ test "a mistake is explained, with its line" {
     ("b = row a,", "1: expected the name of a cane, but found the end of the line"),
     ("keep 0mm of a", "1: expected a length in whole millimeters"),
   ] {
-    expect complaint(text).starts_with(start)
+    expect parsing_mistake(text).starts_with(start)
   }
 }
 
@@ -119,7 +120,7 @@ test "a mistake about the shelf is explained, with its line" {
     ("have 0.001g of red", "3: expected a weight"),
     ("have 1g red", "3: expected `of`"),
   ] {
-    expect complaint(palette + text).starts_with(start)
+    expect parsing_mistake(palette + text).starts_with(start)
   }
 }
 
@@ -139,8 +140,8 @@ test "a mistake in a mix is explained, with its line" {
     ("{pink}mix gold from 1 red, 1 blue", "6: blue isn't a color yet"),
     ("{pink}mix blue from 1 red, 1 pink", "6: blue isn't a color yet"),
   ] {
-    expect complaint(colors + text).starts_with(start)
+    expect parsing_mistake(colors + text).starts_with(start)
   }
 }
 
-test "any text is either read or refused" (text: Text) { _ = complaint(text) }
+test "any text is either read or refused" (text: Text) { _ = parsing_mistake(text) }

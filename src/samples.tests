@@ -1,6 +1,7 @@
 // Helpers and generated recipes for the other modules' tests. Every one of the recipes is valid.
-import ./geometry { Point, next_corner }
+import ./geometry { Point, Polygon, direction, next_corner, rotated }
 import ./section { Allowance }
+import ./words { Mistake }
 
 pub const palette = "color red #ff0000\ncolor white #ffffff\ncolor blue #0000ff\n"
 
@@ -14,6 +15,20 @@ pub const bullseye = """
   """
 
 pub const plenty = Allowance { corners: 20_000_000 }
+
+// Returns the mistake that an attempt fails with, as its line and its message, or else "none".
+pub fn mistake_in(attempt: fn() fails Mistake) -> Text {
+  attempt() catch e { return "{e.line}: {e.message}" }
+  "none"
+}
+
+pub type Degrees = Int where 0 <= it < 360
+
+// Turns an outline counterclockwise about the origin.
+pub fn turned(outline: [Point], degrees: F64) -> Polygon {
+  heading = direction(degrees.to_radians())
+  outline.map(corner => rotated(corner, heading))
+}
 
 pub fn covers(outline: [Point], p: Point) -> Bool {
   var is_inside = false
@@ -30,7 +45,6 @@ pub fn covers(outline: [Point], p: Point) -> Bool {
 pub type Hue = red | white | blue
 type Outline = round | square | triangle | hexagon | petal | leaf
 type Few = Int where 2 <= it <= 4
-type Degrees = Int where 0 <= it < 360
 type Order = Int where 1 <= it <= 300
 type Ends = Int where 0 <= it <= 40
 type Hundredths = Int where 1 <= it <= 99

@@ -1,5 +1,5 @@
 import math { pi }
-import ./samples { plenty }
+import ./samples { Degrees, plenty }
 
 const red = 0
 const white = 1
@@ -32,7 +32,6 @@ test "a blend is half of each color" {
   expect thickness_of(cane, 0).is_near(12.0, 1e-9)
 }
 
-type Degrees = Int where 0 <= it < 360
 type Reshaping = press(Shape) | turn(Degrees) | flip | halve
 
 test "reshaping keeps each color's share" (steps: List<Reshaping>) {
