@@ -8,12 +8,12 @@ const packing = 1
 // Each piece has a color of its own inside the border, which is this plus its position.
 const first_color = 2
 
-type Millimeters = Int where 1 <= it <= 30
+type PieceDiameter = Int where 1 <= it <= 30
 type PieceCount = Int where 3 <= it <= 5
-data Sample { diameter: Millimeters, shape: Shape, degrees: Degrees }
-type Layout = row | stack | ring | cored_ring | packed_ring | cored_packed_ring
+data WrappedRod { diameter: PieceDiameter, shape: Shape, degrees: Degrees }
+type Bundling = row | stack | ring | cored_ring | packed_ring | cored_packed_ring
 
-fn Sample.cane(self, position: Size) -> Section {
+fn WrappedRod.cane(self, position: Size) -> Section {
   var allowance = plenty
   var cane = wrapped(rod(first_color + position, F64(@diameter), 0), border, 1.0, 1)
   cane.press(@shape, edit allowance)
@@ -21,7 +21,7 @@ fn Sample.cane(self, position: Size) -> Section {
   cane
 }
 
-fn Layout.join(self, pieces: List<Section>) -> Section {
+fn Bundling.join(self, pieces: List<Section>) -> Section {
   var allowance = plenty
   match self {
     :row => row(pieces, edit allowance)
@@ -34,13 +34,13 @@ fn Layout.join(self, pieces: List<Section>) -> Section {
 }
 
 test "a bundle has all of each piece's clay, with no overlaps and no air" (
-  layout: Layout,
-  samples: [Sample; 5],
+  bundling: Bundling,
+  wrapped_rods: [WrappedRod; 5],
   count: PieceCount,
 ) {
-  pieces = List.filled_by(count, at => samples[at].cane(at))
-  bundle = layout.join(pieces)
-  is_packed = layout is :packed_ring | :cored_packed_ring
+  pieces = List.filled_by(count, at => wrapped_rods[at].cane(at))
+  bundle = bundling.join(pieces)
+  is_packed = bundling is :packed_ring | :cored_packed_ring
   tolerance = bundle.area() * 1e-6
   expect centroid(bundle.outline).length() < 1e-9
   for at, piece in pieces {
@@ -95,7 +95,7 @@ test "a piece that's more than half of a ring bends around the other" {
 
 test "wedges that make a circle aren't distorted" {
   var allowance = plenty
-  wedge = Sample { diameter: 10, shape: :wedge(6), degrees: 0 }.cane(0)
+  wedge = WrappedRod { diameter: 10, shape: :wedge(6), degrees: 0 }.cane(0)
   top = ring(List.filled(6, wedge), none, edit allowance).inside[0]
   expect top.inside[0].width().is_near(wedge.inside[0].width(), 0.01)
 }

@@ -101,10 +101,10 @@ fn fits_circle(outline: [Point], diameter: F64) -> Bool {
   has_room(outline, diameter / 2.0, box.low.mix(box.high, 0.5), box.longer_side() / 2.0)
 }
 
-type Millimeters = Int where 1 <= it <= 20
+type NeighborDiameter = Int where 1 <= it <= 20
 
 // A rod that's squeezed beside another, and then pressed twice.
-data Squeezed { other: Millimeters, is_ring: Bool, presses: [(Degrees, Shape); 2] }
+data Squeezed { other: NeighborDiameter, is_ring: Bool, presses: [(Degrees, Shape); 2] }
 
 fn Squeezed.outline(self) -> Polygon {
   var allowance = plenty

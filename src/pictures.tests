@@ -260,11 +260,11 @@ test "a seam between white pieces is white, whatever else is in the bundle" {
   expect pixel(picture, point(0.0, -2000.0)) == [255.0; 3]
 }
 
-type Millimeters = Int where 5 <= it <= 9
+type PatchDiameter = Int where 5 <= it <= 9
 data Joining { layout: Layout, packing: Hue, wrap: Hue? }
 
 // Four plain rods in a bundle of bundles. Half circles lie flat against each other even if packed.
-data Patchwork { rods: [(Hue, Millimeters); 4], are_halves: Bool, inner: Joining, outer: Joining }
+data Patchwork { rods: [(Hue, PatchDiameter); 4], are_halves: Bool, inner: Joining, outer: Joining }
 
 fn Joining.lines(self, name: Str, pieces: Str) -> Text {
   wrap: Text = if @wrap is some(hue) { "wrap {name} in {hue.name} 2mm\n" } else { "" }

@@ -85,8 +85,8 @@ test "a spare piece is short, whether I press or stretch first" {
 }
 
 type Narrower = Int where 1 <= it <= 9
-type Few = Int where 0 <= it <= 3
-type Use = press | wrap | stretch(Narrower) | recut(Few)
+type Surplus = Int where 0 <= it <= 3
+type Use = press | wrap | stretch(Narrower) | recut(Surplus)
 
 fn Use.line(self, name: Str) -> Text {
   match self {
@@ -99,7 +99,7 @@ fn Use.line(self, name: Str) -> Text {
 
 test "the clay is the same whichever piece of a cut is used first" (
   pieces: [Use; 4],
-  spare: Few,
+  spare: Surplus,
   more: u8,
 ) {
   start = "{palette}scale 0.1g\na = rod red 10mm\ncut a into {4 + spare}\n"
@@ -118,23 +118,23 @@ test "the clay is the same whichever piece of a cut is used first" (
   }
 }
 
-fn blamed(steps: Str) -> List<(Size, Size, Size)> {
+fn warnings_for(steps: Str) -> List<(Size, Size, Size)> {
   make(palette + steps).warnings.map(w => (w.reading.detail, w.step, w.reading.microns))
 }
 
 test "a detail is blamed on the first step that makes it too thin, of any kind" {
   start = "finest 0.5mm\na = rod red 16mm\nwrap a in white 2mm\n"
   keep = "\nkeep 1mm of a"
-  expect blamed("{start}stretch a to 5mm{keep}") == []
-  expect blamed("{start}stretch a to 10mm\nstretch a to 4mm\nstretch a to 0.5mm{keep}")
+  expect warnings_for("{start}stretch a to 5mm{keep}") == []
+  expect warnings_for("{start}stretch a to 10mm\nstretch a to 4mm\nstretch a to 0.5mm{keep}")
     == [(1, 3, 400), (0, 4, 400)]
-  expect blamed("{start}wrap a in blue 0.49mm{keep}") == [(2, 2, 490)]
-  expect blamed("{start}stretch a to 5mm\npress a into leaf{keep}").map(w => w.1) == [3]
-  expect blamed("{start}b = rod blue 1mm\na = row a, b{keep}") == [(2, 3, 44)]
+  expect warnings_for("{start}wrap a in blue 0.49mm{keep}") == [(2, 2, 490)]
+  expect warnings_for("{start}stretch a to 5mm\npress a into leaf{keep}").map(w => w.1) == [3]
+  expect warnings_for("{start}b = rod blue 1mm\na = row a, b{keep}") == [(2, 3, 44)]
 }
 
 test "a wrap is too thin if its sides are, however thick its ends" {
-  expect blamed("""
+  expect warnings_for("""
     h = rod white 20mm
     cut h into 2
     v = rod red 3mm
@@ -146,13 +146,13 @@ test "a wrap is too thin if its sides are, however thick its ends" {
 }
 
 test "a rod is too thin if all of it is narrower than the finest detail" {
-  expect blamed("a = rod red 10mm\npress a into leaf\nstretch a to 0.18mm\nkeep 1mm of a")
+  expect warnings_for("a = rod red 10mm\npress a into leaf\nstretch a to 0.18mm\nkeep 1mm of a")
     == [(0, 2, 87)]
 }
 
 test "a plump, bent rod is too thin if no part of it is thick enough" {
   // The largest circle that fits in the rod is 8.03 mm across.
-  warnings = blamed("""
+  warnings = warnings_for("""
     finest 8.1mm
     a = rod red 10mm
     wrap a in white 5mm
@@ -166,11 +166,11 @@ test "a plump, bent rod is too thin if no part of it is thick enough" {
 test "a thickness that's halfway between two readings isn't blamed on a later turn" {
   // The rod ends up 0.0095 mm across.
   start = "finest 0.01mm\na = rod red 53mm\nwrap a in white 503.5mm\nstretch a to 0.19mm"
-  expect blamed("{start}\nkeep 1mm of a turned {each(0, 7, 45)}") == [(0, 2, 9)]
+  expect warnings_for("{start}\nkeep 1mm of a turned {each(0, 7, 45)}") == [(0, 2, 9)]
 }
 
 test "the thinnest copy of a detail is the one that counts" {
-  expect blamed("""
+  expect warnings_for("""
     a = rod red 10mm
     cut a into 3
     dot = stretch a to 0.09mm
@@ -181,7 +181,7 @@ test "the thinnest copy of a detail is the one that counts" {
 }
 
 test "a thin detail is found at the far end of the largest ring" {
-  expect blamed("""
+  expect warnings_for("""
     a = rod red 1mm
     cut a into 1000
     dot = blend white to blue 0.5mm

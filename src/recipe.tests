@@ -1,15 +1,16 @@
 import ./samples { mistake_in }
 
-const palette = "color red #ff0000\ncolor white #FFffFF\n"
+const two_colors = "color red #ff0000\ncolor white #FFffFF\n"
 
-fn step_of(line: Str) -> Step { parse("{palette}{line}\nkeep 1mm of a").steps[0] }
+fn step_of(line: Str) -> Step { parse("{two_colors}{line}\nkeep 1mm of a").steps[0] }
 
 fn parsing_mistake(text: Str) -> Text {
   mistake_in(() => { _ = parse(text) })
 }
 
 test "colors, settings and comments" {
-  recipe = parse("\u{feff}// Plain\r\n{palette}\nfinest 0.25mm\nends 0mm // none\nkeep 40mm of a")
+  recipe =
+    parse("\u{feff}// Plain\r\n{two_colors}\nfinest 0.25mm\nends 0mm // none\nkeep 40mm of a")
   expect recipe.colors[0] == Color { name: "red", rgb: [255, 0, 0] }
   expect recipe.finest == 0.25 and recipe.ends == 0
   expect recipe.steps.map(step => (step.line, step.action)) == [(7, :keep(40))]
@@ -53,11 +54,11 @@ test "a mistake is explained, with its line" {
     ("squash a", "1: expected a step (rod, blend, wrap"),
     ("color red #f00", "1: expected a color such as #e8638c, but found `#f00`"),
     ("color <b> #ff0000", "1: expected a name for the color"),
-    ("{palette}color red #000000", "3: red is already a color"),
+    ("{two_colors}color red #000000", "3: red is already a color"),
     ("ends 1mm\nends 2mm", "2: `ends` is already set"),
     ("finest 1mm\nfinest 2mm", "2: `finest` is already set"),
     ("a = rod blue 3mm", "1: blue isn't a color yet"),
-    ("{palette}rod red 3mm", "3: this makes a new cane, so name it"),
+    ("{two_colors}rod red 3mm", "3: this makes a new cane, so name it"),
     ("stretch a 3mm", "1: expected `to`, but found `3mm`"),
     ("stretch a to", "1: expected a size from 0.01mm to 10000mm"),
     ("stretch a to 3", "1: expected a size"),
@@ -77,24 +78,24 @@ test "a mistake is explained, with its line" {
 }
 
 test "the shelf's lines can go anywhere after their colors" {
-  text = "{palette}have 0g of white\na = rod red 9mm\nhave 1000000g of red\ndensity 0.1"
+  text = "{two_colors}have 0g of white\na = rod red 9mm\nhave 1000000g of red\ndensity 0.1"
   expect parse("{text}\nkeep 1mm of a").shelf
     == Shelf { density: 0.1, stock: Map.of_pairs([(0, 1_000_000), (1, 0)]) }
   expect parse("density 1.3\nkeep 1mm of a").shelf == Shelf {}
-  expect parse("{palette}a = rod red 9mm\nscale 0.25g\nkeep 1mm of a").shelf
+  expect parse("{two_colors}a = rod red 9mm\nscale 0.25g\nkeep 1mm of a").shelf
     == Shelf { scale: 0.25 }
 }
 
 test "any line about the shelf asks for weights, even one that gives the usual density" {
   line = each("density 1.3", "scale 0.25g", "have 0g of red", "mix pink from 1 red, 1 white")
-  colors = "{palette}color pink #ec6f9a\n"
+  colors = "{two_colors}color pink #ec6f9a\n"
   expect parse("{colors}{line}\nkeep 1mm of a").is_weighed
   expect not parse("{colors}keep 1mm of a").is_weighed
 }
 
 test "a cane can be named like one of the shelf's lines" {
   name = each("density", "scale", "have", "mix")
-  recipe = parse("{palette}{name} = rod red 9mm\nkeep 1mm of {name}")
+  recipe = parse("{two_colors}{name} = rod red 9mm\nkeep 1mm of {name}")
   expect recipe.steps[0].name == name and not recipe.is_weighed and recipe.shelf == Shelf {}
 }
 
@@ -120,12 +121,12 @@ test "a mistake about the shelf is explained, with its line" {
     ("have 0.001g of red", "3: expected a weight"),
     ("have 1g red", "3: expected `of`"),
   ] {
-    expect parsing_mistake(palette + text).starts_with(start)
+    expect parsing_mistake(two_colors + text).starts_with(start)
   }
 }
 
 test "a mistake in a mix is explained, with its line" {
-  colors = "{palette}color pink #ec6f9a\ncolor gold #f6bd3c\n"
+  colors = "{two_colors}color pink #ec6f9a\ncolor gold #f6bd3c\n"
   pink = "mix pink from 1000 white,1 red\n"
   for (text, start) in [
     ("{pink}mix pink from 1 red, 1 gold", "6: pink already has a `mix` line"),

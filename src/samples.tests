@@ -99,13 +99,18 @@ pub fn Sample.steps(self) -> Text {
 pub const quick_steps: Text =
   "{palette}a = rod red 4mm\nwrap a in white 1mm\nstretch a to 3mm\nwrap a in blue 1mm\n"
 
-type Density = Int where 10 <= it <= 2000
-type Scale = Int where 1 <= it <= 1000
-type Stock = Int where 0 <= it <= 100_000_000
+type DensityHundredths = Int where 10 <= it <= 2000
+type ScaleHundredths = Int where 1 <= it <= 1000
+type StockHundredths = Int where 0 <= it <= 100_000_000
 type Parts = Int where 1 <= it <= 1000
 
 // A recipe's lines about the shelf. The density, the scale and the stock are in hundredths.
-pub data Pantry { density: Density, scale: Scale?, stock: [Stock?; 5], parts: [[Parts; 3]?; 3] }
+pub data Pantry {
+  density: DensityHundredths,
+  scale: ScaleHundredths?,
+  stock: [StockHundredths?; 5],
+  parts: [[Parts; 3]?; 3],
+}
 
 pub const pantry_colors: List<Text> = ["red", "white", "blue", "gold", "ink"]
 

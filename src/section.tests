@@ -5,7 +5,7 @@ const red = 0
 const white = 1
 const black = 2
 
-fn bullseye() -> Section {
+fn twice_wrapped() -> Section {
   wrapped(wrapped(rod(red, 10.0, 0), white, 2.0, 1), black, 1.0, 2)
 }
 
@@ -18,7 +18,7 @@ fn thickness_of(cane: Section, step: Size) -> F64 {
 }
 
 test "wraps add rings of the right area" {
-  cane = bullseye()
+  cane = twice_wrapped()
   expect cane.width().is_near(16.0, 1e-9)
   for color, exact in [25.0 * pi, 24.0 * pi, 15.0 * pi] {
     expect cane.area_of(color).is_near(exact, 0.05)
@@ -36,7 +36,7 @@ type Reshaping = press(Shape) | turn(Degrees) | flip | halve
 
 test "reshaping keeps each color's share" (steps: List<Reshaping>) {
   var allowance = plenty
-  var cane = bullseye()
+  var cane = twice_wrapped()
   for step in steps {
     match step {
       :press(shape) => cane.press(shape, edit allowance)
@@ -46,18 +46,18 @@ test "reshaping keeps each color's share" (steps: List<Reshaping>) {
     }
   }
 
-  for color, share in shares(cane) { expect share.is_near(shares(bullseye())[color], 1e-6) }
+  for color, share in shares(cane) { expect share.is_near(shares(twice_wrapped())[color], 1e-6) }
 }
 
 test "pressing keeps the area" (shape: Shape) {
   var allowance = plenty
-  var cane = bullseye()
+  var cane = twice_wrapped()
   cane.press(shape, edit allowance)
-  expect cane.area().is_near(bullseye().area(), 1e-9)
+  expect cane.area().is_near(twice_wrapped().area(), 1e-9)
 }
 
 test "details shrink with the cane" {
-  var cane = bullseye()
+  var cane = twice_wrapped()
   cane.stretch(4.0)
   expect cane.width().is_near(4.0, 1e-9)
   for step, exact in [2.5, 0.5, 0.25] { expect thickness_of(cane, step).is_near(exact, 1e-9) }
@@ -65,7 +65,7 @@ test "details shrink with the cane" {
 
 test "pressing a cane flat thins its details" {
   var allowance = plenty
-  var cane = bullseye()
+  var cane = twice_wrapped()
   cane.press_into(shapes.rectangle(cane.area() / 2.0, 2.0), edit allowance)
   expect thickness_of(cane, 0).is_near(2.0 * 10.0 / 16.0, 1e-6)
   expect thickness_of(cane, 2) < 0.3
