@@ -208,94 +208,6 @@ test "a blend of a color with itself is weighed once" {
   expect sheet.contains("Blend 8 red (0.01 g), and")
 }
 
-fn hundredths(word: Str) -> Int { number(word.trim_prefix("(").replace(".", "")) }
-
-// Returns the words of each line in the paragraph with this heading.
-fn rows_under(sheet: Str, heading: Str) -> List<List<Text>> {
-  paragraph = sheet.split_text("\n\n").first_where(text => text.starts_with(heading)) else return []
-  paragraph.lines()[1..].map(line => line.words().map(word => Text(word.trim_suffix(":"))))
-}
-
-test "a maker who weighs out the worksheet is left with just the spare" (
-  sample: Sample,
-  pantry: Pantry,
-) {
-  check_weights(sample.steps(), pantry, sample.order)
-}
-
-test "a simple cane can be weighed out from any shelf" (pantry: Pantry, more: u16) {
-  check_weights(samples.quick_steps, pantry, Int(more) + 1)
-}
-
-// This goes by the printed words and the recipe alone, and counts in hundredths of a gram.
-fn check_weights(steps: Str, pantry: Pantry, order: Int) {
-  sheet = worksheet(plan.make(pantry.recipe(steps, "{order}mm")))
-  recipes = pantry.mixes()
-  notch = pantry.scale else 1
-  var on_table = Map.of(pantry_colors, color => (color, 0))
-  var spare = copy on_table
-  for row in rows_under(sheet, "From the shelf") { on_table[row[0]] = hundredths(row[1]) }
-
-  batches = rows_under(sheet, "Mixes")
-  var short = List<Text>()
-  for at, color in pantry_colors {
-    taken = on_table.get_or_insert(color, 0)
-    expect taken % notch == 0
-    if recipes.has(color) {
-      stock = (pantry.stock[at] else 0) / notch * notch
-      expect if batches.any(row => row[0] == color) { taken == stock } else { taken <= stock }
-    } else if pantry.stock[at] is some(stock) and taken > stock {
-      short.push(color)
-    }
-  }
-
-  warning: Text = if short.is_empty() { "" } else { "{short.join(", ")}.\n" }
-  expect (sheet.cut_text("\n\nNot enough clay: ").1 else "") == warning
-
-  for row in batches {
-    [color, .., "makes", made, "g,", "with", over, "g", "to", "spare."] =
-      row else panic("a batch ends with what it makes")
-    ingredients = recipes.get(color) else panic("only a mixed color has a batch")
-    total_parts = ingredients.sum(((_, parts)) => parts)
-    for at, (name, parts) in ingredients {
-      weight = hundredths(row[1 + 4 * at])
-      expect row[3 + 4 * at] == name and weight * total_parts == hundredths(made) * parts
-      expect weight % notch == 0
-      use_up(edit on_table, name, weight)
-    }
-
-    on_table.get_or_insert(color, 0) += hundredths(made)
-    spare[color] = hundredths(over)
-
-    // The next smaller batch that the scale can show wouldn't be enough.
-    var factor = 0
-    for (_, parts) in ingredients { factor = factor.gcd(parts) }
-    expect 0 <= hundredths(over) < total_parts / factor * notch
-  }
-
-  for row in rows_under(sheet, "Steps") {
-    for at, word in row {
-      if not word.starts_with("(") { continue }
-      share = word.strip_suffix("%").map(digits => number(digits[1..]))
-      weight = hundredths(if share is none { word } else { row[at + 2] })
-      unrounded = number(row[at - 2]) * pantry.density  // in thousandths of a hundredth
-      expect weight == unrounded.ceil_div(1000 * notch) * notch
-      use_up(edit on_table, row[at - 1], weight)
-
-      // With a scale, what I'm told to put in the cane is enough, and never far too much.
-      one_percent = 10 * weight
-      if share is some(told) {
-        expect pantry.scale is not none and told <= 90 and row[at + 1] == "of"
-        expect (told - 1) * one_percent < unrounded <= told * one_percent
-      } else {
-        expect pantry.scale is none or unrounded > 90 * one_percent
-      }
-    }
-  }
-
-  expect on_table == spare
-}
-
 test "a scale of 0.01 g changes only the shelf's heading and the shares" (
   pantry: Pantry,
   more: u16,
@@ -326,8 +238,170 @@ test "the worksheet is the same whatever numbers each mix is written in" (
     == worksheet(plan.make(small.recipe(samples.quick_steps, kept)))
 }
 
+// The rest of this file weighs out a worksheet as a maker would. It goes by the printed words and
+// the recipe alone, and counts in hundredths of a gram.
+test "a maker who weighs out the worksheet is left with just the spare" (
+  sample: Sample,
+  pantry: Pantry,
+) {
+  check_weights(sample.steps(), pantry, sample.order)
+}
+
+test "a simple cane can be weighed out from any shelf" (pantry: Pantry, more: u16) {
+  check_weights(samples.quick_steps, pantry, Int(more) + 1)
+}
+
+fn check_weights(steps: Str, pantry: Pantry, order: Int) {
+  sheet = worksheet(plan.make(pantry.recipe(steps, "{order}mm")))
+  (taken, batches) = (printed_shelf(sheet), printed_batches(sheet))
+  check_shelf(pantry, taken, batches)
+  check_shortage_warning(pantry, taken, sheet)
+
+  var on_table = copy taken, spare = none_of_each_color()
+  for batch in batches {
+    check_batch(pantry, batch)
+    for (color, weight) in batch.ingredients { use_up(edit on_table, color, weight) }
+    on_table.get_or_insert(batch.color, 0) += batch.made
+    spare[batch.color] = batch.spare
+  }
+
+  for printed in printed_amounts(sheet) {
+    check_amount(pantry, printed)
+    use_up(edit on_table, printed.color, printed.weight)
+  }
+
+  expect on_table == spare
+}
+
+fn none_of_each_color() -> Map<Text, Int> { Map.of(pantry_colors, color => (color, 0)) }
+
 fn use_up(edit on_table: Map<Text, Int>, color: Str, weight: Int) {
   edit left = on_table.get(color) else panic("{color} is a color")
   expect 0 < weight <= left
   left -= weight
+}
+
+fn Pantry.notch(self) -> Int { @scale else 1 }
+
+// The scale can show what's taken, and a color is only mixed once the shelf has given all it can.
+fn check_shelf(pantry: Pantry, taken: Map<Text, Int>, batches: [PrintedBatch]) {
+  for at, color in pantry_colors {
+    weight = taken.get(color) else panic("every color has a weight")
+    expect weight % pantry.notch() == 0
+    if pantry.mixes().has(color) {
+      stock = (pantry.stock[at] else 0) / pantry.notch() * pantry.notch()
+      has_batch = batches.any(batch => batch.color == color)
+      expect if has_batch { weight == stock } else { weight <= stock }
+    }
+  }
+}
+
+fn check_shortage_warning(pantry: Pantry, taken: Map<Text, Int>, sheet: Str) {
+  var short = List<Text>()
+  for at, color in pantry_colors {
+    weight = taken.get(color) else panic("every color has a weight")
+    if not pantry.mixes().has(color) and pantry.stock[at] is some(stock) and weight > stock {
+      short.push(color)
+    }
+  }
+
+  warning: Text = if short.is_empty() { "" } else { "{short.join(", ")}.\n" }
+  expect (sheet.cut_text("\n\nNot enough clay: ").1 else "") == warning
+}
+
+fn check_batch(pantry: Pantry, batch: PrintedBatch) {
+  recipes = pantry.mixes()
+  written = recipes.get(batch.color) else panic("only a mixed color has a batch")
+  total_parts = written.sum(((_, parts)) => parts)
+  expect batch.ingredients.size == written.size
+  for at, (name, parts) in written {
+    (color, weight) = batch.ingredients[at]
+    expect color == name and weight * total_parts == batch.made * parts
+    expect weight % pantry.notch() == 0
+  }
+
+  // The next smaller batch that the scale can show wouldn't be enough.
+  var factor = 0
+  for (_, parts) in written { factor = factor.gcd(parts) }
+  expect 0 <= batch.spare < total_parts / factor * pantry.notch()
+}
+
+fn check_amount(pantry: Pantry, printed: PrintedAmount) {
+  // These two are in thousandths of a hundredth.
+  unrounded = printed.units * pantry.density
+  one_percent = printed.weight * 1000 / 100
+  expect printed.weight == unrounded.ceil_div(1000 * pantry.notch()) * pantry.notch()
+
+  // With a scale, what I'm told to put in the cane is enough, and never far too much.
+  if printed.percent is some(told) {
+    expect pantry.scale is not none and told <= 90
+    expect (told - 1) * one_percent < unrounded <= told * one_percent
+  } else {
+    expect pantry.scale is none or unrounded > 90 * one_percent
+  }
+}
+
+fn hundredths(word: Str) -> Int { number(word.replace(".", "")) }
+
+// Returns the lines of the paragraph with this heading.
+fn lines_under(sheet: Str, heading: Str) -> List<Text> {
+  paragraph = sheet.split_text("\n\n").first_where(text => text.starts_with(heading)) else return []
+  paragraph.lines()[1..].map(line => Text(line.trim()))
+}
+
+// Returns what's taken of each color, from lines such as "red: 2.56 g of 2.00 g, which is…".
+fn printed_shelf(sheet: Str) -> Map<Text, Int> {
+  var taken = none_of_each_color()
+  for line in lines_under(sheet, "From the shelf") {
+    [color, weight, ..] = line.words().list() else panic("a color has its weight")
+    taken[color.trim_suffix(":")] = hundredths(weight)
+  }
+
+  taken
+}
+
+data PrintedBatch { color: Text, ingredients: List<(Text, Int)>, made: Int, spare: Int }
+
+// Reads lines such as "pink: 7.68 g white + 2.56 g red makes 10.24 g, with 0.02 g to spare."
+fn printed_batches(sheet: Str) -> List<PrintedBatch> {
+  lines_under(sheet, "Mixes").map(line => {
+    (color, some(rest)) = line.cut_text(": ") else panic("a batch starts with its color")
+    (listed, some(outcome)) = rest.cut_text(" makes ") else panic("a batch makes something")
+    [made, "g,", "with", spare, "g", "to", "spare."] =
+      outcome.words().list() else panic("a batch ends with its spare")
+    ingredients = listed.split_text(" + ").map(text => printed_ingredient(text))
+    PrintedBatch { color, ingredients, made: hundredths(made), spare: hundredths(spare) }
+  })
+}
+
+fn printed_ingredient(text: Str) -> (Text, Int) {
+  [weight, "g", color] = text.words().list() else panic("an ingredient is a weight of a color")
+  (color, hundredths(weight))
+}
+
+data PrintedAmount { units: Int, color: Text, percent: Int?, weight: Int }
+
+// Finds each "7,857 pink (10.22 g)" and "260 red (34% of 1.00 g)" in the steps.
+fn printed_amounts(sheet: Str) -> List<PrintedAmount> {
+  var found = List<PrintedAmount>()
+  for line in lines_under(sheet, "Steps") {
+    var rest = line[..]
+    while rest.cut_text(" (") is (before, some(opened)) {
+      (bracketed, some(after)) = opened.cut_text(" g)") else panic("brackets hold a weight")
+      found.push(printed_amount(before, bracketed))
+      rest = after
+    }
+  }
+
+  found
+}
+
+fn printed_amount(before: Str, bracketed: Str) -> PrintedAmount {
+  [.., units, color] = before.words().list() else panic("a weight follows its units and color")
+  (percent, weight): (Int?, Int) = match bracketed.cut_text("% of ") {
+    (share, some(whole)) => (number(share), hundredths(whole))
+    (whole, none) => (none, hundredths(whole))
+  }
+
+  PrintedAmount { units: number(units), color, percent, weight }
 }
