@@ -70,6 +70,7 @@ pub fn vanishing(readings: [List<Reading>], finest: Size) -> List<Warning> {
   warnings
 }
 
+// Returns a reading for each detail in a cross section.
 pub fn readings_of(cane: Section) -> List<Reading> {
   cane.thinnest_details()
     .map((detail, thickness) => Reading { detail, microns: nearest_micron(thickness) })

@@ -37,8 +37,8 @@ pub fn greatest_length(procedure: Procedure) -> Length {
   // A longer cane never needs less of anything, so each trial rules out half of the lengths.
   var possible: Length = 1, too_long = longest + 1
   while too_long - possible > 1 {
-    invariant possible < too_long <= longest + 1
-    invariant trial(procedure, possible) is :enough
+    // The answer is at least `possible`, and less than `too_long`.
+    invariant possible < too_long <= longest + 1 and trial(procedure, possible) is :enough
     invariant too_long > longest or trial(procedure, too_long) is not :enough
 
     halfway = (possible + too_long) / 2

@@ -12,17 +12,6 @@ spec fn describes(link: Link, stage: Stage, ends: Int) -> Bool {
 proof fn covering_is_enough(link: Link, stage: Stage, ends: Int, length: Int, wanted: Int) {
   require describes(link, stage, ends), just_covers(link, length, wanted), wanted >= 1
   claim is_just_enough(stage, ends, length, wanted)
-
-  if stage.step.action is :stretch(width) {
-    (old_area, new_area) = (squared(stage.width_before), squared(in_picometers(width)))
-    volume_is_tight(link.gain, old_area, new_area, length - 2 * ends - 1, wanted)
-  }
-}
-
-proof fn volume_is_tight(gain: Gain, old_area: Int, new_area: Int, middle: Int, wanted: Int) {
-  require is_rounded_down(gain, old_area, new_area), new_area >= 1, middle >= 0
-  require middle * gain.to < wanted * gain.from
-  claim middle * old_area * 1_000_000 < wanted * new_area * 1_000_001
 }
 
 pub proof fn measures_less(procedure: Procedure, shorter: Length, longer: Length) {
@@ -33,7 +22,6 @@ pub proof fn measures_less(procedure: Procedure, shorter: Length, longer: Length
 
   (long, more) = (procedure.measure(longer).lengths, procedure.measure(longer).added)
   prove would_make(procedure.links, long, shorter)
-  prove lengths.work_backward(procedure.links, shorter) succeeds
   short = lengths.work_backward(procedure.links, shorter)
   working = working_stages(procedure.stages)
   less = List.filled_by(procedure.recipe.colors.size, color => units_by_step(working, color, short))
@@ -43,7 +31,6 @@ pub proof fn measures_less(procedure: Procedure, shorter: Length, longer: Length
     units_grow(working[at], color, short[at], long[at])
   }
 
-  prove adds_no_more(less, more)
   totals_grow(less, more)
 }
 
