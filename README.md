@@ -1,34 +1,57 @@
 # Clay Cane Recipes
 
-`cane` follows a recipe for a clay cane, a rod with a picture running through it. It draws the cross section after every step, warns of details that get too thin, and works backward from the length you want to the clay you need of each color.
+A clay cane is a rod with a picture running through it, which shrinks when the rod is stretched. A bead maker builds one by wrapping, pressing, cutting and bundling rods of colored clay.
+
+This program, `cane`, follows a recipe for such a cane. It works backward from the length that you want, and tells you how much clay of each color to start with. It also draws the cross section after every step, and warns you of details that get too thin to see.
+
+## A first recipe
+
+This recipe, which is in examples/bullseye.cane, wraps a red rod in white and stretches it. You give sizes across the cane, and only one length, which is how much to keep.
+
+    color red   #cc2233
+    color white #ffffff
+
+    eye = rod red 16mm
+    wrap eye in white 2mm
+    stretch eye to 10mm
+    keep 100mm of eye
+
+Build the program, and run it with the recipe and a folder for the pictures:
 
     stet build -o tmp/cane
-    tmp/cane examples/blossom.cane tmp/blossom
+    tmp/cane examples/bullseye.cane tmp/bullseye
 
-That prints a worksheet, and writes `stage-01.svg` and so on, `slice.svg` and `overview.svg` in the folder. It exits with 1 for a mistake in the recipe, 2 for a wrong command or an unreadable recipe, and 3 if it can't write. Warnings are at the end of the worksheet, and aren't failures: try examples/kaleidoscope.cane.
+It prints this worksheet:
 
-Each picture begins with an invisible mark, `data-drawn-by="clay-cane-recipes"`. A run removes the later stages that a longer recipe left in the folder, but only those with that mark. There are some limits:
-- Anything else with a later stage's name is left alone, and the run carries on. That goes for your own drawing, a link, a folder, a file that can't be read and the recipe itself. It also goes for an older picture with no mark, which you'll have to remove yourself.
-- A picture that you've copied or edited still counts as the program's, so long as it begins with the mark. To keep it, give it a name that isn't a stage's.
-- The pictures that a run writes replace any files with their names, marked or not, even your own. Only the recipe is spared: the run stops there, and exits with 2.
+    100 mm of eye, 10 mm across
 
-## Recipes
+    Clay, in units of 1 cubic mm (1,000 units are 1 ml)
+      Color   Start   Cane  Scrap  Leftovers  Of the slice  As a ball
+      red     7,040  5,029  2,011          0         64.0%    23.8 mm
+      white   3,960  2,829  1,131          0         36.0%    19.7 mm
+      Total  11,000  7,858  3,142          0
 
-    color white #fffaf3
-    color pink  #ec6f9a
-    color gold  #f6bd3c
+    Steps
+       1. eye = rod red 16mm
+          Roll 7,040 red into a rod 16 mm across and 35 mm long.
+       2. wrap eye in white 2mm
+          Use 3,960 white, as a sheet 56.6 by 35 mm. That makes it 20 mm across and 35 mm long.
+       3. stretch eye to 10mm
+          Stretch 35 mm to about 140 mm, and cut out the middle 100 mm.
+       4. keep 100mm of eye
+          The finished cane is 10 mm across and 100 mm long.
 
-    petal = blend white to pink 20mm   // white in the middle
-    wrap petal in white 1mm
-    press petal into wedge 6
-    stretch petal to 10mm
-    cut petal into 6
-    eye = rod gold 5mm
-    flower = ring 6 petal around eye
-    stretch flower to 12mm
-    keep 100mm of flower
+    No detail gets thinner than 0.1 mm.
 
-You give sizes across the cane, and only one length: how much to keep.
+Clay is counted in units of one cubic millimeter. *Start* is what you need, and each of those units ends up in one of the next three columns. *Scrap* is the ends that stretching ruins. *Leftovers* are spare pieces, and the good cane that's over because lengths are rounded up to whole millimeters.
+
+The folder now has a picture for each step, from `stage-01.svg` to `stage-04.svg`. It also has the finished cane in `slice.svg`, and all the steps together in `overview.svg`.
+
+For flowers, try examples/blossom.cane and examples/dahlia.cane. To see some warnings, try examples/kaleidoscope.cane. Warnings come at the end of the worksheet, and aren't failures. The program exits with 1 for a mistake in the recipe, 2 for a wrong command or an unreadable recipe, and 3 if it can't write.
+
+## Writing a recipe
+
+Each line of a recipe is one of these, and `//` starts a comment.
 
 | Line | What it does |
 |-|-|
@@ -42,7 +65,7 @@ You give sizes across the cane, and only one length: how much to keep.
 | `a = rod pink 10mm` | Rolls a plain rod. |
 | `a = blend white to pink 10mm` | Rolls a Skinner blend, shaded from the middle out. It's half of each color. |
 | `wrap a in pink 1mm` | Wraps it in a sheet that thick. |
-| `press a into square` | Also `round`, `triangle`, `hexagon`, `petal`, `leaf`, or `wedge 6` for a sixth of a circle. Tips point down. |
+| `press a into square` | Presses it into that shape. The others are `round`, `triangle`, `hexagon`, `petal`, `leaf`, and `wedge 6` for a sixth of a circle. Tips point down. |
 | `stretch a to 5mm` | Stretches it until the larger of its width and height is that. |
 | `cut a into 6` | Cuts it into pieces, each as long as the step that uses it needs. A spare piece is as long as the shortest that's used. |
 | `b = row a, c` | Squeezes pieces into a block, from left to right. `stack` goes from top to bottom. |
@@ -54,60 +77,93 @@ You give sizes across the cane, and only one length: how much to keep.
 - Any piece can be `flipped` left to right, and then `turned` clockwise: `press a flipped turned 90 into leaf`.
 - A bundle's list can have counts, and can repeat: `b = ring 2 a, c flipped 4 times`.
 
-Clay is counted in units of one cubic millimeter. *Scrap* is the ruined ends. *Leftovers* are spare pieces, and the good cane that's over because lengths are rounded up to whole millimeters.
+Each rod, blend and wrap is a *detail*, and gets a warning if it becomes thinner than `finest`. Packing and the bands within a blend never get one.
+
+How real clay flows is only approximated: the program squeezes it evenly toward and away from the middle of each piece. NOTES.md has the finer rules, and the limits on sizes and counts.
 
 ## Weighing and mixing
 
 With a `density`, `scale`, `have` or `mix` line, the worksheet also gives each amount in grams, rounded up to 0.01 g, and lists what to take from the shelf. These lines go anywhere before `keep`, after the colors that they name. Being short of a color is only a warning.
 
-A mixed color comes from the shelf as far as that goes, and the rest is mixed in one batch. Make the batches in the order printed. Each is the smallest that's enough and has exactly your proportions in whole hundredths of a gram, so it can have a little to spare. `75 white, 25 red` is the same mix as `3 white, 1 red`.
+A mixed color comes from the shelf as far as that goes, and the rest is mixed in one batch. Make the batches in the order printed. Each is the smallest that's enough and has exactly your proportions in whole hundredths of a gram, so it can have a little to spare, which isn't in the table of units. `75 white, 25 red` is the same mix as `3 white, 1 red`.
 
 With a `scale` line, each amount in a step, each ingredient and each amount taken from the shelf is a multiple of what your scale reads, and what's left, what's short and `keep most` go by those weights. They're rounded up, but for two things:
 - A batch keeps its exact proportions. If rounding up each ingredient would change them, it grows to the next size that your scale can show. On a coarse scale, a mix such as `100 white, 1 red` can leave a lot to spare.
 - If there's too little of a mixed color on the shelf, you take as much as your scale can show, and the odd bit stays there.
 
+A scale changes no units, lengths or pictures for a given length of cane.
+
 With a `scale` line, a step also tells you if it needs only 90% or less of a rounded weight. For `Use 260 red (34% of 1.00 g)`, weigh out 1 g and use 34% of it, since all of it would spoil the pattern. The percentage is rounded up.
 
 `keep most` needs a `have` line for at least one unmixed color that goes into the cane, directly or through a mix, and enough clay for 1 mm. The worksheet ends with the colors that a millimeter more would run short of, unless that would pass a limit.
 
-## What's proved, and what's tested
+## Using a folder again
 
-The proofs are about the plan that the worksheet and the pictures are made from (`make` in src/plan.stet), and hold for every recipe that gets one. That plan is proved to have one stage for each step that was read, in order.
+The pictures that a run writes replace any files with their names, even your own. Only the recipe is spared: the run stops there, and exits with 2.
 
-For every rule, reading the recipe, accepting a good one, printing the worksheet and saving the files are only tested. Generated worksheets are read back and weighed out, line by line.
+A run also removes the later stages that a longer recipe left in the folder. It knows those by an invisible mark, `data-drawn-by="clay-cane-recipes"`, that each picture begins with. That has two limits:
+- A picture that you've copied or edited is still removed, so long as it begins with the mark. To keep it, give it a name that isn't a stage's.
+- Anything else with a later stage's name is left alone, and the run carries on. That goes for your own drawing, a link, a folder, a file that can't be read and the recipe itself. It also goes for an older picture with no mark, which you'll have to remove yourself.
 
-1. **Reshaping keeps each color's share.** Only tested, to a millionth, on generated shapes and recipes. So is that a bundle's pieces don't overlap or leave air.
-2. **Every unit is accounted for.** This counts the clay that the steps need. It leaves out a mix's spare, and the extra that you weigh out because weights are rounded up, which can be a lot on a coarse scale.
-   - Proved: each color starts with the units that its steps add, and those equal its units in the cane, the scrap and the leftovers, none of which is negative. With `ends 0mm` there's no scrap. All the colors together are at most a cubic kilometer.
-   - Only tested: turning a step's area and length into units, and how many of them go to each of the three. Both are compared with the volumes of cane in generated recipes.
-3. **You never run short.**
-   - Proved: if the recipe gives a length to keep, the last length is that one. A stretch starts with enough for the cane that's taken from it, after losing the recipe's `ends` at each end. A millimeter less would be short, or have under a millionth to spare. Every other step is exactly as long as the pieces that are cut from it.
-   - Only tested: measuring how wide a cane is before a stretch, which is done to a billionth of a millimeter. The proof takes that width as given. That each ball and sheet on the worksheet has enough clay is only tested too.
-4. **A thin detail is blamed on the first step.** A detail is a rod, a blend or a wrap. Packing and a blend's bands never get a warning.
-   - Proved: each detail that's measured as thinner than the recipe's `finest`, at any stage, gets exactly one warning, which names the first such stage. No other detail gets one.
-   - Only tested: finding every copy of every detail in a cross section, and measuring it. A wrap's thinnest spot is compared with a plain search. A rod's thickness is an estimate that errs on the thin side, and a plain search checks that a circle of that size fits inside it.
-5. **No piece is used twice.**
-   - Proved: each step takes just the pieces that it names, from the latest cane of each name. Each piece that's made goes to one later step, or is spare.
-   - Only tested: that those pieces are the ones drawn, flipped and turned as the step says.
-6. **The pictures show the cane that the amounts are for.** Only tested, on generated recipes. Each stage's SVG and the slice's are read back, and their corners, colors and sizes compared with that stage's cross section. The pixels on seams are worked out as a viewer would smooth them. The units that reach the cane match the slice's colors, apart from rounding to whole units.
-7. **What's taken from the shelf is the steps' weights plus the mixes' spare.**
-   - Proved, exactly. So is that a color's weight in a step is its units there times the density, rounded up to a multiple of the `scale`, or of 0.01 g.
-8. **Unless you're warned, you can weigh everything out.**
-   - Proved: what's taken from the shelf is enough for each batch in its turn, and then for all the steps. A color is listed as short just when more is taken than its `have` line gives. A mixed color is never short, though its ingredients can be. It comes from the shelf as far as the scale can show, and its batch makes the rest.
-   - Only tested: that a printed batch has exactly your proportions.
-9. **`keep most` never needs more than you have, and no longer cane is possible.** That goes by the worksheet's rounded weights and batches.
-   - Proved: no color is short. At every greater length, and not just the next, the same calculation finds a color short or passes a limit.
-   - Only tested: that a limit is reported only when one is passed, and that you get the same plan and pictures as if you had written the length. So are the list of colors that a millimeter more would run short of, and the cases in which `keep most` is refused.
-10. **Your scale can show every weight that you weigh out.**
-    - Proved: each amount in a step, each ingredient of a batch and each amount taken from the shelf is a multiple of the `scale`. The percentage that's worked out for an amount is the least whole one that gives it enough clay.
-    - Only tested: that the worksheet gives that percentage, and just where it should.
-11. **A scale changes no units, lengths or pictures for a given length of cane.** Only tested.
-12. **Clearing away old stages never removes a file that the program didn't draw.** That goes by the mark.
-    - Proved: the program removes a file only after the check for the mark has just passed for that name.
-    - Only tested: the check itself, on drawings, unmarked pictures, links, folders and pipes, and that marked stages do get removed. Nothing guards a file that another program saves there in the instant between the check and the removal.
-13. **Turning a piece and pressing it round gives the same pattern in either order.** Only tested, on generated outlines and recipes, and on a ring's middle. So is that clay stays on a line about which both the piece and its new shape are symmetric.
-14. **You're asked for the same clay whichever piece of a cut you use first, and whatever numbers you write a mix in.**
-    - Proved: a cut allows each spare piece the length of the shortest piece that's used from it. A mix is put in its lowest terms, in the same proportions. One of those parts weighs the least multiple of the `scale`, or of 0.01 g, that makes the batch enough.
-    - Only tested: that the units that you start with, and the weights, are the same when a recipe's lines are reordered or a mix's numbers are multiplied. So is that no smaller batch could be weighed, which is compared with a plain search.
+## What's proved, and what's only tested
 
-The limits in NOTES.md are checked on every run. How real clay flows is only approximated: it's squeezed evenly toward and away from the middle of each piece.
+A proof covers every possible input, while a test tries only some, many of them generated at random. `stet prove` runs the proofs, and `stet test --scripts` runs the tests.
+
+Most of the proofs are about the plan that the worksheet and the pictures are made from (`make` in src/plan.stet), and hold for every recipe that gets one. Reading the recipe, accepting a good one, printing the worksheet and saving the files are only tested. The tests read generated worksheets back, and weigh them out line by line. The limits in NOTES.md are checked on every run.
+
+### Steps and lengths
+It's proved that the plan has one stage for each step that was read, in order, and that no piece is used twice. Each step takes just the pieces that it names, from the latest cane of each name, and each piece that's made goes to one later step or is spare.
+
+It's also proved that the plan's lengths never leave you short. If the recipe gives a length to keep, the plan ends with that length. A stretch starts with enough for the cane that's taken from it, after losing the recipe's `ends` at each end, and a millimeter less would be short or have under a millionth to spare. Every other step is exactly as long as the pieces that are cut from it, with each spare piece as long as the shortest that's used.
+
+That proof takes a cane's width before a stretch as given, and measuring it is only tested. It's also only tested that each ball and sheet on the worksheet has enough clay.
+
+### Units of clay
+It's proved that each color starts with the units that its steps add, and that those equal its units in the cane, the scrap and the leftovers, none of which is negative. The proof also shows that `ends 0mm` leaves no scrap, and that a plan never has more than a cubic kilometer of clay. It leaves out a mix's spare, and the extra that you weigh out because weights are rounded up, which can be a lot on a coarse scale.
+
+Turning an area and a length into units is only tested, as is how many of them go to each of the three places. Tests also check that you start with the same units and weights whichever piece of a cut you use first.
+
+### Warnings
+It's proved that each detail that's measured as thinner than `finest`, at any stage, gets exactly one warning, which names the first such stage, and that no other detail gets one.
+
+Finding every copy of a detail and measuring it are only tested. A wrap's thinnest spot is compared with a plain search. A rod's thickness is an estimate that errs on the thin side, and a plain search checks that a circle of that size fits inside it.
+
+### Weights and mixes
+These things are proved of the weights in the plan:
+- A color's weight in a step is its units there times the density, rounded up to a multiple of the `scale`, or of 0.01 g without one. Each ingredient of a batch and each amount that's taken from the shelf is such a multiple too.
+- What's taken from the shelf is exactly the steps' weights plus the mixes' spare. It's enough for each batch in its turn, and then for all the steps.
+- A color is listed as short just when more is taken than its `have` line gives. A mixed color is never short, though its ingredients can be. It comes from the shelf as far as the scale can show, and its batch makes the rest.
+- A mix is put in its lowest terms, in the same proportions. One of those parts weighs the least that the scale can show and that makes the batch enough.
+- The percentage that's worked out for an amount is the least whole one that gives it enough clay.
+- After `keep most`, no color is short. At every greater length, and not just the next, the same calculation finds a color short or passes a limit.
+
+These things are only tested:
+- A printed batch has exactly your proportions, whatever numbers you write them in, and no smaller batch could be weighed.
+- The worksheet gives a percentage just where it should, and a scale changes no units, lengths or pictures.
+- `keep most` gives the same plan and pictures as if you had written the length. It names the right colors for a millimeter more, stops at a limit only when one is passed, and is refused only when it should be.
+
+### Shapes and pictures
+Nothing about shapes or pictures is proved. The tests check these things on generated shapes and recipes:
+- Reshaping keeps each color's share of the cross section, to a millionth, and a bundle's pieces don't overlap or leave air.
+- Each piece is drawn flipped and turned as its step says.
+- Turning a piece and pressing it round gives the same pattern in either order. Clay stays on a line about which both the piece and its new shape are symmetric.
+- The pictures show the cane that the amounts are for. Each stage's SVG and the slice's are read back and compared with their cross sections, and the units that reach the cane match the slice's colors, apart from rounding.
+
+### Removing old pictures
+It's proved that the program removes a file only after the check for the mark has just passed for that name. The check itself is only tested, on drawings, unmarked pictures, links, folders and pipes. It's also only tested that marked stages do get removed. Nothing guards a file that another program saves there in the instant between the check and the removal.
+
+## Finding your way in the code
+
+Start with `make` in src/plan.stet, which calls these modules in turn. Then report.stet prints its plan, and pictures.stet draws it.
+
+| Module | What it does |
+|-|-|
+| recipe.stet | Reads the recipe's text. |
+| bench.stet | Follows the steps forward, to find each cross section and where each piece goes. |
+| most.stet | Finds the length that `keep most` stands for. |
+| procedure.stet | Works backward from the length that's kept, to each step's length and units. |
+| ledger.stet | Shares those units among the cane, the scrap and the leftovers. |
+| blame.stet | Finds the step that makes each detail too thin. |
+| shelf.stet | Weighs the clay, and works out what to mix. |
+
+A module's tests are in the .tests file beside it. Whole worksheets are in src/worksheets/, and the scripts in test/ run the built program.

@@ -2,7 +2,8 @@
 # Runs the built program on each example, and checks that every picture is well-formed XML.
 set -e
 
-for recipe in "$(dirname "$0")"/../examples/*.cane; do
+top=$(dirname "$0")/..
+for recipe in "$top"/examples/*.cane; do
   name=$(basename "$recipe" .cane)
   "$PROGRAM" "$recipe" "$name" > "$name.txt"
 done
@@ -11,6 +12,17 @@ grep -q '^No detail gets thinner' blossom.txt
 grep -q '^No detail gets thinner' dahlia.txt
 test "$(grep -c '^  Step 14 .* wrap .* too thin' kaleidoscope.txt)" -eq 2
 test "$(grep -c '^  Step 19 .* rod .* too thin' kaleidoscope.txt)" -eq 2
+
+# README.md shows the bullseye's recipe and its worksheet, just as they are.
+python3 - "$top/README.md" "$top/examples/bullseye.cane" bullseye.txt <<'END'
+import sys
+from pathlib import Path
+from textwrap import indent
+
+readme, *shown = (Path(path).read_text(encoding="utf-8") for path in sys.argv[1:])
+for text in shown:
+    assert "\n\n" + indent(text, "    ") + "\n" in readme, text
+END
 
 python3 - */*.svg <<'END'
 import sys
