@@ -170,6 +170,7 @@ fn too_intricate(step: Step) -> Mistake {
 // Takes a step's pieces off the bench.
 fn Bench.gather(edit self, step: Step) -> Taken {
   proved require @has_latest_names()
+  claim @stages.size == old @stages.size
   claim if succeeds { portions_of(result.in_order()) == pieces_named(step) }
   claim if succeeds { have_been_taken(old @stages, @stages, result.in_order(), 1) }
 
@@ -182,6 +183,7 @@ fn Bench.gather(edit self, step: Step) -> Taken {
 // Takes the pieces in a step's list, as many times over as it says.
 fn Bench.gather_listed(edit self, step: Step) -> List<Piece> {
   proved require @has_latest_names()
+  claim @stages.size == old @stages.size
   claim if succeeds {
     portions_of(result) == repetition(one_by_one(step.takes), step.times)
   }
